@@ -1,0 +1,96 @@
+// What a word is, and which words a search asks for.
+import glob
+import unicode
+import ./reading { text_of }
+import ./span { Span }
+
+// Unicode calls this punctuation, but scribes wrote it for the word "ok".
+const tironian_et: Char = '⁊'
+
+// An accent or another mark, which belongs to the letter before it.
+pub fn is_mark(found: Char) -> Bool {
+  unicode.category(found) is :nonspacing_mark | :spacing_mark | :enclosing_mark
+}
+
+// Private-use characters count, since medieval fonts keep their special letters there.
+pub fn is_word_char(found: Char) -> Bool {
+  if Int(found) < 128 { return found is 'a'..='z' | 'A'..='Z' | '0'..='9' }
+  unicode.is_letter(found)
+    or unicode.is_digit(found)
+    or is_mark(found)
+    or found == tironian_et
+    or unicode.category(found) is :private_use
+}
+
+// Cuts a text into tokens, each of which is a whole word or one other character.
+pub fn tokens(text: [Char]) -> List<[Char]> {
+  var found = List<[Char]>(), start = 0
+  while start < text.size {
+    var end = start + 1
+    if is_word_char(text[start]) {
+      while end < text.size and is_word_char(text[end]) { end += 1 }
+    }
+
+    found.push(text[start..end])
+    start = end
+  }
+
+  found
+}
+
+pub fn find(text: [Char]) -> List<Span> {
+  var found = List<Span>(), start = 0
+  for token in tokens(text) {
+    if is_word_char(token[0]) { found.push(Span { start, end: start + token.size }) }
+    start += token.size
+  }
+
+  found
+}
+
+// A word to search for, in which `*` stands for any letters and `?` for one.
+pub type Pattern = Text where is_pattern(it), "has to be one word, which may have * and ? in it"
+
+fn is_pattern(text: Str) -> Bool {
+  not text.is_empty() and text.char_list().all(each => each is '*' | '?' or is_word_char(each))
+}
+
+pub type Query {
+  keys: List<Text>,
+  matches_case: Bool,
+  answers: Map<List<Char>, Bool> = Map(),  // A corpus repeats its words, and normalizing is slow.
+}
+
+// An accented letter is the same whether it's stored as one character or as two.
+fn search_key(word: Str, matches_case: Bool) -> Text {
+  if matches_case { unicode.nfc(word) } else { unicode.nfc(unicode.fold_simple(unicode.nfd(word))) }
+}
+
+pub fn Query.new(patterns: [Pattern], matches_case: Bool) -> Query {
+  Query { keys: patterns.map(pattern => search_key(pattern, matches_case)), matches_case }
+}
+
+fn Query.matches(edit self, word: [Char]) -> Bool {
+  if @answers.get(word) is some(answer) { return answer }
+  key = search_key(text_of(word), @matches_case)
+  answer = @keys.any(pattern => glob.matches_wildcard(pattern, key))
+  @answers[copy word] = answer
+  answer
+}
+
+// A word that was searched for, and the excerpt around it.
+pub data Occurrence { word: Span, excerpt: Span }
+
+// Returns each occurrence in `text`, with up to `context` words on either side.
+pub fn Query.occurrences(edit self, text: [Char], context: Size) -> List<Occurrence> {
+  all = find(text)
+  var found = List<Occurrence>()
+  for at, word in all {
+    if not @matches(text[word.start..word.end]) { continue }
+    first = all[max(at - context, 0)]
+    last = all[min(at + context, all.size - 1)]
+    found.push(Occurrence { word, excerpt: Span { start: first.start, end: last.end } })
+  }
+
+  found
+}
