@@ -1,0 +1,88 @@
+// Works out what was changed in an excerpt.
+import ./align
+import ./span { Span }
+import ./words
+
+// Replaces some whole tokens of a text.
+pub data Edit {
+  span: Span,
+  text: List<Char>,
+  // All the places where it might have been meant. When "ok ok" becomes "ok", either word may be
+  // the one that went, and two rows that make this same edit needn't be seen to pick the same one.
+  reach: Span,
+  words_gained: Int,
+  is_respelling: Bool,  // It replaces one word by one word.
+}
+
+// Tokens that differ, by their positions in the old list and the new.
+data Hunk { before: Span, after: Span }
+
+fn hunks(steps: [align.Step]) -> List<Hunk> {
+  var found = List<Hunk>(), i = 0, j = 0
+  for run in steps.chunks_by(step => step is :kept) {
+    before = Span { start: i, end: i + run.sum(step => step.old_tokens) }
+    after = Span { start: j, end: j + run.sum(step => step.new_tokens) }
+    if run[0] is not :kept { found.push(Hunk { before, after }) }
+    i = before.end
+    j = after.end
+  }
+
+  found
+}
+
+// Returns how far `surplus` of the tokens in `span` could slide left and right, over repetitions of
+// themselves.
+fn slack(tokens: [[Char]], span: Span, surplus: Size) -> (Size, Size) {
+  if surplus == 0 { return (0, 0) }
+  var start = span.start, end = span.end
+  while start > 0 and tokens[start - 1] == tokens[start - 1 + surplus] { start -= 1 }
+  while end < tokens.size and tokens[end] == tokens[end - surplus] { end += 1 }
+  (span.start - start, end - span.end)
+}
+
+fn count_words(tokens: [[Char]]) -> Int { tokens.count(token => words.is_word_char(token[0])) }
+
+// Returns, in order, the edits that make the `excerpt` of `text` read as `wanted`.
+pub fn between(text: [Char], excerpt: Span, wanted: [Char]) -> List<Edit> {
+  if text[excerpt.start..excerpt.end] == wanted { return [] }
+  before = words.tokens(text[excerpt.start..excerpt.end])
+  after = words.tokens(wanted)
+  var offsets: List<Size> = [excerpt.start]
+  for at, token in before { offsets.push(offsets[at] + token.size) }
+
+  hunks(align.steps(before, after)).map(hunk => {
+    removed = before[hunk.before.start..hunk.before.end]
+    added = after[hunk.after.start..hunk.after.end]
+    (left, right) = if removed.size >= added.size {
+      slack(before, hunk.before, removed.size - added.size)
+    } else {
+      slack(after, hunk.after, added.size - removed.size)
+    }
+
+    Edit {
+      span: Span { start: offsets[hunk.before.start], end: offsets[hunk.before.end] },
+      text: added.flat_map(token => copy token),
+      reach: Span {
+        start: offsets[max(hunk.before.start - left, 0)],
+        end: offsets[min(hunk.before.end + right, before.size)],
+      },
+      words_gained: count_words(added) - count_words(removed),
+      is_respelling: [removed, added].all(side => side.size == 1 and count_words(side) == 1),
+    }
+  })
+}
+
+// Returns how a part of `text` reads after edits that lie inside it, in order.
+pub fn applied(text: [Char], part: Span, changes: [Edit]) -> List<Char> {
+  var made = List<Char>(), at = part.start
+  for change in changes {
+    made.extend(text[at..change.span.start])
+    made.extend(change.text)
+    at = change.span.end
+  }
+
+  made.extend(text[at..part.end])
+  made
+}
+
+pub fn all_of(text: [Char]) -> Span { Span { start: 0, end: text.size } }
