@@ -1,0 +1,137 @@
+import ./reading { text_of }
+import ./samples { Phrase, Word }
+import ./words
+
+// A row, by the first and last words of its excerpt, and how it should read.
+type Row = (Size, Size, Text)
+
+// Returns the new text, and the rows that are contested.
+fn outcome(source: Str, rows: [Row]) -> (Text, List<Int>) {
+  text = source.char_list()
+  all = words.find(text)
+  requests = rows.map(((first, last, wanted)) => Request {
+    changes: edits.between(text, all[first].hull(all[last]), wanted.char_list()),
+  })
+
+  verdict = reconcile(text, requests)
+  var contested = List<Int>()
+  for row, is_contested in verdict.is_contested {
+    if is_contested { contested.push(row) }
+  }
+
+  (text_of(applied(text, edits.all_of(text), verdict.accepted)), contested)
+}
+
+test "the same edit in overlapping rows is made once" {
+  expect outcome("a b c d", [(0, 2, "a bb c"), (1, 3, "bb c d")]) == ("a bb c d", [])
+  expect outcome("a b c d", [(0, 2, "a b x c"), (1, 3, "b x c d")]) == ("a b x c d", [])
+  expect outcome("a b c d", [(0, 1, "a b x"), (1, 3, "b x c d")]) == ("a b x c d", [])
+  expect outcome("a b c d", [(0, 1, "a"), (1, 3, "c d")]) == ("a c d", [])
+  expect outcome("a ok ok b", [(0, 1, "a"), (1, 3, "ok b")]) == ("a ok b", [])
+}
+
+test "different edits that don't meet are all made" {
+  expect outcome("a b c d", [(0, 2, "a B c"), (1, 3, "b C d")]) == ("a B C d", [])
+  expect outcome("a b c d", [(0, 2, "a c"), (1, 3, "b C d")]) == ("a C d", [])
+  expect outcome("a b c d", [(0, 1, "a b x"), (2, 3, "x c d")]) == ("a b x x c d", [])
+  expect outcome("a b, c", [(0, 1, "a B"), (1, 2, "b; c")]) == ("a B; c", [])
+  expect outcome("a b c d", [(0, 2, "a B c"), (1, 3, "b c d")]) == ("a B c d", [])
+}
+
+test "neither of two contradictory rows wins" {
+  expect outcome("a b c", [(0, 1, "a x"), (1, 2, "y c")]) == ("a b c", [0, 1])
+  expect outcome("a b c", [(0, 1, "a x"), (1, 2, "c")]) == ("a b c", [0, 1])
+  expect outcome("a b", [(0, 1, "a x b"), (0, 1, "a y b")]) == ("a b", [0, 1])
+  expect outcome("a b", [(0, 1, "a x"), (0, 1, "a x"), (0, 1, "a y")]) == ("a b", [0, 1, 2])
+}
+
+test "two edits never add up to a word that nobody wrote" {
+  expect outcome("konungr", [(0, 0, "Konungr"), (0, 0, "konungur")]) == ("konungr", [0, 1])
+  expect outcome("a, b", [(0, 1, "a,b"), (0, 1, "a b")]) == ("a, b", [0, 1])
+}
+
+test "a contested row is held whole, and other rows go ahead" {
+  expect outcome("a b c d", [(0, 1, "A x"), (1, 2, "y c"), (2, 3, "c D")]) == ("a b c D", [0, 1])
+}
+
+test "deletions along a repetition aren't taken for one" {
+  expect outcome("a a a a", [(0, 1, "a"), (1, 2, "a"), (2, 3, "a")]) == ("a a a a", [0, 1, 2])
+}
+
+test "an edit among words that seem to have moved isn't placed by guessing" {
+  expect outcome("a b a b a b a", [(0, 4, "b a b a b"), (2, 6, "b a b a b")])
+    == ("a b a b a b a", [0, 1])
+}
+
+test "a held row is never accepted, and still contradicts" {
+  text = "a".char_list()
+  changes = ["x", "y"].map(word => edits.between(text, edits.all_of(text), word.char_list()))
+  held = Request { changes: changes[0], is_held: true }
+  expect reconcile(text, [held]).accepted == []
+  expect reconcile(text, [held, Request { changes: changes[1] }]).is_contested == [true, true]
+}
+
+type Context = Int where 0 <= it <= 5
+
+// Returns the words from `first` to `last`, and the gaps between them.
+fn part(phrase: Phrase, first: Size, last: Size) -> Text {
+  opening = if first == 0 { phrase.first } else { phrase.rest[first - 1].1 }
+  Phrase { first: opening, rest: copy phrase.rest[first..last] }.text()
+}
+
+// Makes a row around each word, which reads as the same words of `after` do.
+fn rows_for(after: Phrase, context: Context) -> List<Row> {
+  List.filled_by(after.rest.size + 1, at => {
+    (first, last) = (max(at - context, 0), min(at + context, after.rest.size))
+    (first, last, part(after, first, last))
+  })
+}
+
+fn respelled(phrase: Phrase, respell: fn(Word) -> Word) -> Phrase {
+  Phrase {
+    first: respell(phrase.first),
+    rest: phrase.rest.map(((gap, word)) => (gap, respell(word))),
+  }
+}
+
+test "replacing a word throughout the sheet replaces it throughout the text" (
+  before: Phrase,
+  from: Word,
+  to: Word,
+  context: Context,
+) {
+  after = respelled(before, word => if word == from { to } else { word })
+  expect outcome(before.text(), rows_for(after, context)) == (after.text(), [])
+}
+
+test "exchanging two words throughout is done right, or else reported" (
+  before: Phrase,
+  one: Word,
+  other: Word,
+  context: Context,
+) {
+  after =
+    respelled(before, word => if word == one { other } else if word == other { one } else { word })
+  (made, contested) = outcome(before.text(), rows_for(after, context))
+  expect made == after.text() or not contested.is_empty()
+}
+
+test "any one edit is made once, whichever rows show it" (
+  far_left: Phrase,
+  left: Phrase,
+  before: Phrase,
+  after: Phrase,
+  right: Phrase,
+  far_right: Phrase,
+) {
+  source = [far_left, left, before, right, far_right].map(each => each.text()).join(" ")
+  wanted = [far_left, left, after, right, far_right].map(each => each.text())
+  sizes = [far_left, left, before, right, far_right].map(each => each.rest.size + 1)
+  rows: List<Row> = [
+    (0, sizes[..4].sum() - 1, wanted[..4].join(" ")),
+    (sizes[0], sizes.sum() - 1, wanted[1..].join(" ")),
+    (sizes[0], sizes[..4].sum() - 1, wanted[1..4].join(" ")),
+  ]
+
+  expect outcome(source, rows) == (wanted.join(" "), [])
+}
