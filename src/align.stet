@@ -23,12 +23,14 @@ fn shared_ends<T: Equal>(first: [T], second: [T]) -> (Size, Size) {
   (head, tail)
 }
 
-fn unpaired_cost(token: [Char]) -> Int { token.size + 1 }
+// A step costs 2, and 2 more for each letter that it changes. Replacing costs 1 more again, which
+// settles a tie in favor of the line-up that keeps more tokens.
+fn unpaired_cost(token: [Char]) -> Int { 2 + 2 * token.size }
 
 fn paired_cost(first: [Char], second: [Char]) -> Int {
   if first == second { return 0 }
   (head, tail) = shared_ends(first, second)
-  max(first.size, second.size) - head - tail + 1
+  3 + 2 * (max(first.size, second.size) - head - tail)
 }
 
 fn cheapest(before: [[Char]], after: [[Char]]) -> List<Step> {

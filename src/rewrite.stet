@@ -1,0 +1,75 @@
+// Makes edits in a source, around its hidden markers.
+import ./align
+import ./edits { Edit }
+import ./markers
+import ./reading { Reading, line_break }
+import ./span { Span }
+import ./splice { Splice }
+import ./words
+
+// Returns the byte where text goes that's added before the character at `position`. If there's a
+// marker there, the text goes with the word or the line that it ends, and otherwise after it.
+fn insertion_point(source: Reading, position: Size) -> Size {
+  next = source.places.get(position)
+  if position == 0 { return next?.start else source.source.size }
+  previous = source.places[position - 1]
+  ends_something =
+    words.is_word_char(source.chars[position - 1]) or source.chars.get(position) == line_break
+  if ends_something { previous.end } else { next?.start else previous.end }
+}
+
+// For each of the old characters, returns how many of the new ones belong with it or before it.
+fn new_ends(before: [Char], after: [Char]) -> List<Size> {
+  var ends = List<Size>(), passed = 0
+  for step in align.steps(before.chunks(1).list(), after.chunks(1).list()) {
+    passed += step.new_tokens
+    if step is not :added {
+      ends.push(passed)
+    } else if edit ends.last() is some(end) {
+      end = passed
+    }
+  }
+
+  // A marker mustn't come between a letter and its accent.
+  for edit end in ends {
+    while end < after.size and words.is_mark(after[end]) { end += 1 }
+  }
+
+  ends
+}
+
+fn splice_for(source: Reading, span: Span, text: [Char]) -> Splice {
+  Splice { span, bytes: source.encode(text).into_bytes() }
+}
+
+// Returns a splice for each part of the edit that has no marker in it.
+fn splices_for(source: Reading, change: Edit) -> List<Splice> {
+  places = source.places[change.span.start..change.span.end]
+  if places.is_empty() {
+    at = insertion_point(source, change.span.start)
+    return [splice_for(source, Span { start: at, end: at }, change.text)]
+  }
+
+  ends = new_ends(source.chars[change.span.start..change.span.end], change.text)
+  var found = List<Splice>(), start = places[0].start, written = 0
+  for at, place in places {
+    next = places.get(at + 1)
+    if next?.start == place.end { continue }
+    found.push(splice_for(source, Span { start, end: place.end }, change.text[written..ends[at]]))
+    written = ends[at]
+    if next is some(following) { start = following.start }
+  }
+
+  found
+}
+
+// Returns the source with these edits, which are in order. Returns none if what was typed would be
+// read as a marker, or as part of one.
+pub fn rewrite(source: Reading, changes: [Edit], forms: [markers.Form]) -> Reading? {
+  splices = changes.flat_map(change => splices_for(source, change))
+  text = splice.apply(source.source, splices).into_text() else panic("splices are whole characters")
+  made = Reading(text, forms)
+  wanted = edits.applied(source.chars, edits.all_of(source.chars), changes)
+  if made.chars != wanted or made.marker_texts() != source.marker_texts() { return none }
+  made
+}

@@ -1,0 +1,71 @@
+import ./samples { Phrase }
+
+const bar: List<markers.Form> = ["|"]
+
+fn rewritten(text: Str, wanted: Str, forms: [markers.Form] = bar) -> Text? {
+  source = Reading(text, forms)
+  typed = wanted.char_list().map(each => reading.shown(each))
+  rewrite(source, edits.between(source.chars, edits.all_of(source.chars), typed), forms)?.source
+}
+
+test "a marker stays between the same letters" {
+  expect rewritten("kon|ungr", "konungur") == "kon|ungur"
+  expect rewritten("kon|ungr", "Kónungr") == "Kón|ungr"
+  expect rewritten("ko|nun|gr", "kóngur") == "kó|n|gur"
+  expect rewritten("á |meðal", "ámeðal") == "á|meðal"
+  expect rewritten("því|at", "því at") == "því |at"
+}
+
+test "a marker at a word's edge stays there" {
+  expect rewritten("a |lutr| b", "a hlutrinn b") == "a |hlutrinn| b"
+  expect rewritten("a\n|b", "a\nx b") == "a\n|x b"
+  expect rewritten("a,|\nb", "a, x\nb") == "a, x|\nb"
+  expect rewritten("|a|", "x a y") == "|x a y|"
+}
+
+test "deleting a word leaves its markers" {
+  expect rewritten("a kon|ungr b", "a b") == "a |b"
+  expect rewritten("|a|", "") == "||"
+}
+
+test "an accent stays with its letter" {
+  expect rewritten("ha|und", "ho\u{328}nd") == "ho\u{328}|nd"
+}
+
+test "line endings and look-alikes that weren't edited keep their bytes" {
+  expect rewritten("\u{feff}a\r\nb\nc↵\t┆", "\u{feff}A\nB\nC↵\t┆") == "\u{feff}A\r\nB\nC↵\t┆"
+}
+
+test "an edit can't make or spoil a marker" {
+  expect rewritten("a b", "a | b") is none
+  expect rewritten("a b/>", "<lb b/>", markers.tei) is none
+  expect rewritten("a <lb<pb/>/>", "A <lb/>", markers.tei) == "A <lb<pb/>/>"
+}
+
+// Puts a marker before some of the characters.
+fn marked(text: Str, positions: [u8]) -> Text {
+  var made = ""
+  for at, each in text.char_list() {
+    if positions.any(position => Int(position) % 32 == at % 32) { made.add("|") }
+    made.push_char(each)
+  }
+
+  made
+}
+
+test "any edit keeps every marker, and the bytes on either side of it" (
+  left: Phrase,
+  before: Phrase,
+  after: Phrase,
+  right: Phrase,
+  positions: [u8],
+) {
+  head = marked("{left.text()} (", positions)
+  tail = marked(") {right.text()}", positions)
+  source = head + marked(before.text(), positions) + tail
+  wanted = "{left.text()} ({after.text()}) {right.text()}"
+  made = rewritten(source, wanted) else panic("the edit was refused")
+  expect made.replace("|", "") == wanted
+  expect made.count("|") == source.count("|")
+  expect made.starts_with(head) and made.ends_with(tail)
+}
