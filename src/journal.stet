@@ -1,0 +1,143 @@
+// Replaces several files in one commit, which happens entirely or not at all.
+//
+// A commit is a folder with a manifest, and a slot for each file. Its name says how far it has got:
+//
+//   draft     The slots are being filled with the new versions, or the folder is being removed.
+//   pending   The slots are being exchanged with the files. If it's found so, it's rolled back.
+//   commit-N  It's done, and the slots hold the old versions.
+//
+// Files are exchanged and not overwritten, because other programs ignore our lock. If one saves a
+// file at the last instant, its version ends up in the slot, where we see it and put it back.
+import bytes { Bytes }
+import file_changes
+import io
+import sha256
+
+pub const home = ".concord"
+const draft = ".concord/draft"
+const pending = ".concord/pending"
+
+// `before` and `after` differ.
+pub data Change { name: Text, before: Text, after: Text }
+
+type Digest = [u8; 32]
+data Entry { name: Text, before: Digest, after: Digest }
+data Manifest { entries: List<Entry> }
+
+Manifest is Bytes { is_saved = true }
+
+fn read_manifest(folder: io.Folder, commit_folder: Str) -> Manifest {
+  name = "{commit_folder}/manifest"
+  bytes.try_decode<Manifest>(folder.read(name)) else fail folder.error(name, :invalid)
+}
+
+// Returns none unless there's a regular file with this name.
+fn digest_of(folder: io.Folder, name: Str) -> Digest? {
+  contents = folder.read(name) catch e {
+    if e.reason is :missing | :link | :is_folder | :not_folder | :not_file { return none }
+    fail e
+  }
+
+  sha256.sha256(contents)
+}
+
+// Returns a number that's above those of all the folders named `prefix` and a number.
+fn next_number(folder: io.Folder, prefix: Str) -> Int {
+  taken =
+    folder.list_names(home).filter_map(name => u32.of(try (try name.strip_prefix(prefix)).to_int()))
+  Int(taken.max() else 0) + 1
+}
+
+fn exchange(folder: io.Folder, slot: Str, name: Str) {
+  if not folder.swap(slot, name) { fail folder.error(name, :unsupported) }
+}
+
+fn prepare(folder: io.Folder, changes: [Change]) -> Manifest {
+  folder.make_folders(draft)
+  for index, change in changes {
+    folder.stage(change.name, change.after, at: "{draft}/{index}", durable: false)
+  }
+
+  manifest = Manifest {
+    entries: changes.map(change => Entry {
+      name: change.name,
+      before: sha256.sha256(change.before),
+      after: sha256.sha256(change.after),
+    }),
+  }
+
+  folder.save("{draft}/manifest", bytes.encode(manifest), durable: false)
+  folder.sync_tree(draft)
+  folder.rename(draft, pending)
+  manifest
+}
+
+fn install(folder: io.Folder, slot: Str, entry: Entry) {
+  if digest_of(folder, entry.name) != entry.before { fail folder.error(entry.name, :changed) }
+  exchange(folder, slot, entry.name)
+  if folder.is_open_for_writing(slot) == true { fail folder.error(entry.name, :busy) }
+  if digest_of(folder, slot) != entry.before { fail folder.error(entry.name, :changed) }
+}
+
+// Returns the commit's number. After a failure, call `recover`.
+pub fn commit(folder: io.Folder, changes: [Change]) -> Int {
+  manifest = prepare(folder, changes)
+  for index, entry in manifest.entries { install(folder, "{pending}/{index}", entry) }
+
+  number = next_number(folder, "commit-")
+  folder.rename(pending, "{home}/commit-{number}")
+  number
+}
+
+// Returns false if somebody has changed the new version, which is then left where it is.
+fn restore(folder: io.Folder, slot: Str, entry: Entry) -> Bool {
+  if digest_of(folder, slot) != entry.after and digest_of(folder, entry.name) == entry.after {
+    exchange(folder, slot, entry.name)
+  }
+
+  in_slot = digest_of(folder, slot)
+  in_slot == entry.after or in_slot == digest_of(folder, entry.name)
+}
+
+// A file that couldn't be rolled back, and where its other version is.
+pub data Stranded { name: Text, other_version: Text }
+
+fn roll_back(folder: io.Folder) -> List<Stranded> {
+  manifest = read_manifest(folder, pending)
+  rescued = "{home}/rescued-{next_number(folder, "rescued-")}"
+  var stranded = List<Stranded>()
+  for index, entry in manifest.entries {
+    if not restore(folder, "{pending}/{index}", entry) {
+      stranded.push(Stranded { name: entry.name, other_version: "{rescued}/{index}" })
+    }
+  }
+
+  // An earlier run may have been killed between restoring a file and syncing its folder.
+  parents = Set.of(manifest.entries.map(entry => parent_of(entry.name)))
+  file_changes.sync_reachable(folder, parents.keys())
+  folder.rename(pending, if stranded.is_empty() { draft } else { rescued })
+  stranded
+}
+
+fn parent_of(name: Str) -> Text {
+  (parent, last) = name.cut_last('/')
+  if last is none { "" } else { parent }
+}
+
+pub type Recovery = not_needed | rolled_back(List<Stranded>)
+
+// Clears up after a commit that didn't finish. Call it, under the lock, before reading any file.
+pub fn recover(folder: io.Folder) -> Recovery {
+  if not folder.exists(home) { return :not_needed }
+
+  // An earlier run may have renamed a commit, and not lived to make that last.
+  folder.sync(home)
+  recovery: Recovery = if folder.exists(pending) {
+    :rolled_back(roll_back(folder))
+  } else {
+    :not_needed
+  }
+
+  if folder.exists(draft) { folder.remove_tree(draft) }
+  recovery
+}

@@ -1,0 +1,63 @@
+import system { FakeDisk }
+
+fn disk_with_texts() -> FakeDisk {
+  var disk = FakeDisk.new()
+  disk.write_file("texts/a", "old a")
+  disk.write_file("texts/sub/b", "old b")
+  disk
+}
+
+with Fs, Disk, FileInfo, FileControl = disk_with_texts()
+
+const changes: List<Change> = [
+  Change { name: "a", before: "old a", after: "new a" },
+  Change { name: "sub/b", before: "old b", after: "new b" },
+]
+
+fn texts() -> io.Folder { io.Folder.open_to_edit("texts") }
+
+fn state() -> Text { "{io.read_text("texts/a")}, {io.read_text("texts/sub/b")}" }
+
+// Leaves things as a crash would after the first file.
+fn commit_half() {
+  manifest = prepare(texts(), changes)
+  install(texts(), "{pending}/0", manifest.entries[0])
+}
+
+test "a commit replaces every file" {
+  expect commit(texts(), changes) == 1
+  expect recover(texts()) == :not_needed
+  expect state() == "new a, new b"
+}
+
+test "a file that has changed stops the whole commit" {
+  io.save("texts/sub/b", "their b")
+  expect commit(texts(), changes) fails io.Error { reason: :changed, .. }
+  expect recover(texts()) == :rolled_back([])
+  expect state() == "old a, their b"
+}
+
+test "a file that's edited after a crash is left alone, and its old version is kept" {
+  commit_half()
+  io.save("texts/a", "their a")
+  kept = ".concord/rescued-1/0"
+  expect recover(texts()) == :rolled_back([Stranded { name: "a", other_version: kept }])
+  expect state() == "their a, old b"
+  expect texts().read_text(kept) == "old a"
+}
+
+test "a file that's restored by hand after a crash needs no rescue" {
+  commit_half()
+  io.save("texts/a", "old a")
+  expect recover(texts()) == :rolled_back([])
+}
+
+test "a power cut at any point leaves all of a commit or none" {
+  cut = each(0..=40)
+  Disk.power_loss_after = cut
+  is_done = (commit(texts(), changes) == 1) catch _ { false }
+  if cut == 40 { expect is_done }  // So no point was left out.
+  Disk.restart(each(0..10))
+  expect recover(texts()) is :not_needed | :rolled_back([])
+  expect state() == "new a, new b" or (not is_done and state() == "old a, old b")
+}
