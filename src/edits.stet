@@ -86,3 +86,32 @@ pub fn applied(text: [Char], part: Span, changes: [Edit]) -> List<Char> {
 }
 
 pub fn all_of(text: [Char]) -> Span { Span { start: 0, end: text.size } }
+
+// Edits to one text, in order, for finding where its passages end up.
+pub type Patch {
+  pub readonly changes: List<Edit>,
+  shifts: List<Int>,  // how far the text has moved before each edit, and then after the last
+}
+
+pub fn Patch.new(take changes: List<Edit>) -> Patch {
+  var shifts: List<Int> = [0]
+  for at, change in changes {
+    shifts.push(shifts[at] + change.text.size - change.span.size())
+  }
+
+  Patch { changes, shifts }
+}
+
+// A passage before and after a patch, and the patch's edits inside it.
+pub data Passage { before: Span, after: Span, changes: [Edit] }
+
+// The passage is widened to take in the whole of any edit that touches it.
+pub fn Patch.follow(self, excerpt: Span) -> Passage {
+  first = @changes.partition_point(change => change.span.end < excerpt.start)
+  end = @changes.partition_point(change => change.span.start <= excerpt.end)
+  changes = @changes[first..end]
+  var before = excerpt
+  for change in changes { before = before.hull(change.span) }
+  after = Span { start: before.start + @shifts[first], end: before.end + @shifts[end] }
+  Passage { before, after, changes }
+}

@@ -31,3 +31,13 @@ test "the edits give the wanted text" (before: Phrase, after: Phrase) {
 test "the edits give the wanted text, whatever its characters" (text: [Char], wanted: [Char]) {
   expect applied(text, all_of(text), between(text, all_of(text), wanted)) == wanted
 }
+
+test "a passage is followed through a patch" (before: Phrase, after: Phrase, from: u8, size: u8) {
+  text = before.text().char_list()
+  wanted = after.text().char_list()
+  patch = Patch(between(text, all_of(text), wanted))
+  start = Int(from) % text.size
+  passage = patch.follow(Span { start, end: min(start + size, text.size) })
+  expect applied(text, passage.before, passage.changes)
+    == wanted[passage.after.start..passage.after.end]
+}

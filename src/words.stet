@@ -94,3 +94,14 @@ pub fn Query.occurrences(edit self, text: [Char], context: Size) -> List<Occurre
 
   found
 }
+
+// Widens a span until it begins and ends with whole words, as an excerpt does, or else reaches
+// the ends of the text.
+pub fn widen(text: [Char], span: Span) -> Span {
+  var start = span.start, end = span.end
+  while start > 0 and (not is_word_at(text, start) or is_word_at(text, start - 1)) { start -= 1 }
+  while end < text.size and (not is_word_at(text, end - 1) or is_word_at(text, end)) { end += 1 }
+  Span { start, end }
+}
+
+fn is_word_at(text: [Char], at: Int) -> Bool { text.get(at) is some(found) and is_word_char(found) }

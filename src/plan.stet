@@ -1,0 +1,91 @@
+// Decides what becomes of the edited rows of one source.
+import ./edits { Edit, Patch }
+import ./markers
+import ./reading { Reading, text_of }
+import ./reconcile { Request }
+import ./rewrite
+import ./span { Span }
+import ./words
+
+// Why a row comes back.
+pub table Reason | explanation: Str {
+  contested      | "Another row changes this passage differently."
+  makes_marker   | "What was typed would be read as a line marker, or as part of one."
+}
+
+// An edited row. It's `held` if it's already known that it can't be accepted.
+pub data Proposal { excerpt: Span, wanted: List<Char>, held: Reason? = none }
+
+// A row that comes back. `excerpt` is its place in the new text, and `offered` is how that would
+// read with the row's edits.
+pub data Conflict { reason: Reason, excerpt: Span, offered: List<Char> }
+
+pub data Plan {
+  made: Reading,
+  accepted: Patch,
+  conflicts: List<Conflict?>,  // for each proposal
+}
+
+fn adds_marker(source: Reading, proposal: Proposal, forms: [markers.Form]) -> Bool {
+  shown = source.chars[proposal.excerpt.start..proposal.excerpt.end]
+  markers.find(text_of(proposal.wanted), forms).size > markers.find(text_of(shown), forms).size
+}
+
+// Moves a row into the new text. It has to show the accepted edits too, or it would undo them.
+fn carry_over(
+  source: [Char],
+  made: [Char],
+  accepted: Patch,
+  excerpt: Span,
+  unmade: [Edit],
+  reason: Reason,
+) -> Conflict {
+  passage = accepted.follow(excerpt)
+  changes = (passage.changes + unmade).sorted_by(change => (change.span.start, change.span.end))
+  wide = words.widen(made, passage.after)
+  offered = made[wide.start..passage.after.start]
+    + edits.applied(source, passage.before, changes)
+    + made[passage.after.end..wide.end]
+  Conflict { reason, excerpt: without_outer_spaces(made, wide), offered }
+}
+
+// A sheet can't show these, so they would seem to have been deleted.
+fn without_outer_spaces(text: [Char], span: Span) -> Span {
+  var start = span.start, end = span.end
+  while start < end and text[start] == ' ' { start += 1 }
+  while start < end and text[end - 1] == ' ' { end -= 1 }
+  Span { start, end }
+}
+
+pub fn settle(source: Reading, proposals: [Proposal], forms: [markers.Form]) -> Plan {
+  var held = proposals.map(proposal => {
+    proposal.held else if adds_marker(source, proposal, forms) { Reason.makes_marker } else { none }
+  })
+
+  requests = List.filled_by(proposals.size, row => Request {
+    changes: edits.between(source.chars, proposals[row].excerpt, proposals[row].wanted),
+    is_held: held[row] is not none,
+  })
+
+  verdict = reconcile.reconcile(source.chars, requests)
+  for row, is_contested in verdict.is_contested {
+    if is_contested { held[row] = :contested }
+  }
+
+  made = rewrite.rewrite(source, verdict.accepted, forms) else {
+    // The edits form a marker with each other, or with text outside their excerpts.
+    return settle(source, hold_all(proposals, :makes_marker), forms)
+  }
+
+  accepted = Patch(verdict.accepted)
+  conflicts = List.filled_by(proposals.size, row => held[row].map(reason => {
+    excerpt = proposals[row].excerpt
+    carry_over(source.chars, made.chars, accepted, excerpt, verdict.unmade[row], reason)
+  }))
+
+  Plan { made, accepted, conflicts }
+}
+
+pub fn hold_all(proposals: [Proposal], reason: Reason) -> List<Proposal> {
+  proposals.map(proposal => Proposal { ..proposal, held: proposal.held else reason })
+}
