@@ -1,5 +1,6 @@
 // A folder of texts, and the records that concord keeps inside it.
 import io
+import ./journal
 import ./origin { Origin }
 import ./sheet
 
@@ -8,29 +9,38 @@ const sheets = ".concord/sheets"
 // Holds the folder's lock, so that commands take turns.
 pub type Corpus { folder: io.Folder, lock: io.Lock }
 
+// First rolls back any commit that was interrupted, so that no command sees half of one.
 pub fn Corpus.open(path: Path) -> Corpus {
   folder = io.Folder.open_to_edit(path)
   lock = folder.lock()
+  recover(folder)
   Corpus { folder, lock }
 }
 
-fn is_hidden(name: Str) -> Bool { name.starts_with(".") or name.contains("/.") }
-
-fn warn_skipped(name: Str, reason: Str) {
-  io.print_error("concord: skipped {sheet.one_line(name)}: {reason}")
+fn recover(folder: io.Folder) {
+  :rolled_back(stranded) = journal.recover(folder) else return
+  warn("rolled back a commit that didn't finish")
+  for each in stranded {
+    other = folder.name_of(each.other_version)
+    warn("{each.name} has been changed since, so it was left. Its other version is {other}")
+  }
 }
+
+fn warn(message: Str) { io.print_error("concord: {sheet.one_line(message)}") }
+
+fn is_hidden(name: Str) -> Bool { name.starts_with(".") or name.contains("/.") }
 
 // Passes on each text and its name, in the order of their names.
 pub fn Corpus.each_text(self, visit: fn(Str, Str)) {
   for entry in @folder.walk("", below => not is_hidden(below)) {
     if is_hidden(entry.name) or entry.stat.kind is :folder { continue }
     if entry.stat.kind is not :file {
-      warn_skipped(entry.name, "it isn't a regular file")
+      warn("skipped {entry.name}: it isn't a regular file")
       continue
     }
 
     text = @folder.read_text(entry.name) catch io.Error { reason: :not_utf8, .. } {
-      warn_skipped(entry.name, "it isn't UTF-8 text")
+      warn("skipped {entry.name}: it isn't UTF-8 text")
       continue
     }
 
@@ -44,4 +54,31 @@ pub fn Corpus.remember(self, made_from: Origin) -> sheet.Id {
   @folder.make_folders(sheets)
   @folder.save("{sheets}/{id}", saved, mode: 0o600)  // Some of its texts may be private.
   id
+}
+
+pub type LostOrigin = missing | damaged
+
+pub LostOrigin is Shown {
+  fn text(self) -> LogLine {
+    match self {
+      :missing => "the sheet wasn't gathered from this corpus, or its record has been deleted"
+      :damaged => "the corpus's record of the sheet is damaged"
+    }
+  }
+}
+
+pub fn Corpus.recall(self, id: sheet.Id) -> Origin {
+  saved = @folder.read("{sheets}/{id}") catch io.Error { reason: :missing, .. } {
+    fail LostOrigin.missing
+  }
+
+  origin.decode(saved, id) else fail LostOrigin.damaged
+}
+
+// Returns the commit's number.
+pub fn Corpus.commit(self, changes: [journal.Change]) -> Int {
+  journal.commit(@folder, changes) catch failure {
+    recover(@folder) catch e { warn("couldn't roll back: {e}. Run `concord recover`") }
+    fail failure
+  }
 }

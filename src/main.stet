@@ -5,11 +5,15 @@ import system
 import ./corpus { Corpus }
 import ./gather { Concordance }
 import ./markers
+import ./review { Review }
+import ./sheet
 import ./words
 
 // Gathers every occurrence of a word into one sheet, and writes the sheet's edits back.
 type Command =
   | gather(corpus: cli.File, words: Patterns, Gather)  // make a sheet of the words' occurrences
+  | apply(corpus: cli.File, sheet: cli.File, Apply)    // write a sheet's edits to the texts
+  | recover(corpus: cli.File)                          // roll back a commit that was interrupted
 
 type Patterns = List<words.Pattern> where it.size > 0
 
@@ -20,7 +24,13 @@ data Gather {
   markers: List<markers.Form>,  // what a line marker looks like, if not <lb*/>, <cb*/> or <pb*/>
 }
 
+data Apply {
+  dry_run: Bool,         // only list the edits
+  conflicts: cli.File?,  // the sheet to make of any conflicts, if not ./conflicts-NUMBER.sheet
+}
+
 Command is cli.Cli
+Apply is cli.Cli { conflicts as "--conflicts SHEET" }
 
 Gather is cli.Cli {
   out as "-o --out SHEET", context as "-c --context", markers as "--marker FORM"
@@ -58,9 +68,62 @@ fn run_gather(folder: Path, patterns: Patterns, options: Gather) -> Outcome {
   :done
 }
 
+// Returns the name of the new sheet.
+fn save_conflicts(texts: Corpus, reviewed: Review, options: Apply) -> Text {
+  text = reviewed.render_returned(texts.remember(reviewed.returned))
+  if options.conflicts is some(file) {
+    save_sheet(file.path(), text)
+    return file.text()
+  }
+
+  // The name depends on the contents. So if it's taken, that's this same sheet, perhaps edited.
+  name = "conflicts-{sheet.id_for(text)}.sheet"
+  io.save_new("./{name}", text) catch io.Error { reason: :exists, .. } {
+    io.sync_parent("./{name}")
+  }
+
+  name
+}
+
+fn run_apply(folder: Path, sheet_path: Path, options: Apply) -> Outcome {
+  edited = sheet.parse(io.read_text(sheet_path))
+  texts = Corpus.open(folder)
+  reviewed = Review(texts.recall(edited.id), edited.rows)
+  edits = reviewed.edit_lines.size.with_noun("edit", "edits")
+  totals = "{edits} in {reviewed.changes.size.with_noun("text", "texts")}"
+  conflict_count = reviewed.returned.row_count()
+  conflicts = conflict_count.with_noun("row", "rows")
+
+  // The conflicts are saved first, so that nothing is committed if they can't be.
+  ending = if conflict_count == 0 {
+    ""
+  } else if options.dry_run {
+    " {conflicts} would come back."
+  } else {
+    " {conflicts} came back in {save_conflicts(texts, reviewed, options)}."
+  }
+
+  summary = if reviewed.changes.is_empty() {
+    "No text was changed."
+  } else if options.dry_run {
+    "Would make {totals}."
+  } else {
+    "Made {totals}, as commit {texts.commit(reviewed.changes)}."
+  }
+
+  for line in reviewed.edit_lines { Console.print(line) }
+  Console.print(summary + ending)
+  if conflict_count == 0 { :done } else { :needs_attention }
+}
+
 fn run(command: Command) -> Outcome {
   match command {
     :gather(folder, patterns, options) => run_gather(folder.path(), patterns, options)
+    :apply(folder, file, options) => run_apply(folder.path(), file.path(), options)
+    :recover(folder) => {
+      _recovered = Corpus.open(folder.path())
+      :done
+    }
   }
 }
 

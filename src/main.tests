@@ -69,3 +69,139 @@ test "gather's other endings" with scenarios {
     expect read_file("sheet") is none
   })
 }
+
+// Gathers three rows into "sheet". The first two overlap.
+fn with_sheet(scene: fn()) {
+  with_sagas(() => {
+    expect run_command("gather sagas konungr -c 3 -o sheet").exit_code == 0
+    scene()
+  })
+}
+
+fn replace_all(path: Str, from: Str, to: Str) { write_file(path, contents(path).replace(from, to)) }
+
+fn edit_row(path: Str, number: Int, change: fn(Str) -> Text) {
+  lines = contents(path).lines().map(line => {
+    if line.ends_with("│ {number}") { change(line) } else { copy line }
+  })
+
+  write_file(path, lines.join("\n"))
+}
+
+fn replace_in_row(path: Str, number: Int, from: Str, to: Str) {
+  edit_row(path, number, line => line.replace(from, to))
+}
+
+fn sagas() -> (Text, Text) { (contents("sagas/egla"), contents("sagas/more/njala")) }
+
+fn respelled(text: Str) -> Text { text.replace("ungr", "ungur") }
+
+test "a spelling is changed in every text, once in each place" with scenarios {
+  with_sheet(() => {
+    replace_all("sheet", "ungr", "ungur")
+    expect run_command("apply sagas sheet") == CommandResult {
+      stdout: """
+        egla:1: [konungr] → [konungur]
+        egla:2: [konungr] → [konungur]
+        more/njala:1: [Konungr] → [Konungur]
+        Made 3 edits in 2 texts, as commit 1.
+
+        """,
+    }
+
+    expect sagas() == (respelled(egla), respelled(njala))
+  })
+}
+
+test "deleting or blanking any of the rows changes nothing" with scenarios {
+  with_sheet(() => {
+    for number in 1..=3 {
+      fate = each("kept", "deleted", "blanked")
+      if fate == "deleted" { edit_row("sheet", number, _ => "") }
+      if fate == "blanked" {
+        edit_row("sheet", number, line => "{line.cut_text("│").0}│ │ │ {number}")
+      }
+    }
+
+    expect run_command("apply sagas sheet") == CommandResult { stdout: "No text was changed.\n" }
+    expect sagas() == (egla, njala)
+  })
+}
+
+test "a deleted row doesn't hold back an edit to the same words" with scenarios {
+  with_sheet(() => {
+    replace_all("sheet", "ungr", "ungur")
+    edit_row("sheet", 2, _ => "")
+    edit_row("sheet", 3, _ => "")
+    expect run_command("apply sagas sheet").exit_code == 0
+    expect sagas() == (respelled(egla), njala)
+  })
+}
+
+fn contradict() {
+  replace_in_row("sheet", 1, " ok ", " og ")
+  replace_in_row("sheet", 2, " ok ", " en ")
+  replace_in_row("sheet", 3, "ungr", "ungur")
+}
+
+test "contradictions come back as a smaller sheet, to edit again" with scenarios {
+  with_sheet(() => {
+    contradict()
+    result = run_command("apply sagas sheet")
+    expect result.exit_code == 1
+    expect sagas() == (egla, respelled(njala))
+
+    name = (result.stdout.cut_text("2 rows came back in ").1 else "").trim_suffix(".\n")
+    expect rows(name)
+      == ["egla:1 Haraldr konungr og Eiríkr↵konungr", "egla:1 konungr en Eiríkr↵konungr fóru heim"]
+
+    expect run_command("apply sagas {name}") == CommandResult {
+      exit_code: 1,
+      stdout: "No text was changed. 2 rows came back in {name}.\n",
+    }
+
+    if each(true, false) { edit_row(name, 2, _ => "") } else { replace_all(name, " en ", " og ") }
+    expect run_command("apply sagas {name}").exit_code == 0
+    expect sagas() == (egla.replace(" ok ", " og "), respelled(njala))
+  })
+}
+
+test "nothing is committed if the conflicts can't be saved" with scenarios {
+  with_sheet(() => {
+    contradict()
+    expect run_command("apply sagas sheet --conflicts sheet").exit_code == 2
+    expect sagas() == (egla, njala)
+  })
+}
+
+test "a dry run only reports" with scenarios {
+  with_sheet(() => {
+    contradict()
+    expect run_command("apply sagas sheet --dry-run --conflicts again") == CommandResult {
+      exit_code: 1,
+      stdout: """
+        more/njala:1: [Konungr] → [Konungur]
+        Would make 1 edit in 1 text. 2 rows would come back.
+
+        """,
+    }
+
+    expect sagas() == (egla, njala)
+    expect read_file("again") is none
+  })
+}
+
+test "a damaged sheet, or one for another corpus, changes nothing" with scenarios {
+  with_sheet(() => {
+    replace_all("sheet", "ungr", "ungur")
+    write_file("other/egla", egla)
+    expect run_command("apply other sheet").stderr.contains("wasn't gathered from this corpus")
+    replace_in_row("sheet", 3, "far vel", "far\nvel")
+    expect run_command("apply sagas sheet") == CommandResult {
+      exit_code: 2,
+      stderr: "concord: the sheet's line 6 isn't one whole row, or a comment\n",
+    }
+
+    expect sagas() == (egla, njala)
+  })
+}

@@ -67,10 +67,10 @@ pub type Damage = no_heading | two_headings | not_a_row(line: Int) | wrong_tag(l
 pub Damage is Shown {
   fn text(self) -> LogLine {
     match self {
-      :no_heading => "it isn't a sheet, or it has lost its first line, which begins with #:"
-      :two_headings => "it has the first lines of two different sheets"
-      :not_a_row(line) => "line {line} isn't one whole row, or a comment"
-      :wrong_tag(line) => "line {line} has had its number changed, or is from another sheet"
+      :no_heading => "that isn't a sheet, or it has lost its first line, which begins with #:"
+      :two_headings => "the sheet has the first lines of two different sheets"
+      :not_a_row(line) => "the sheet's line {line} isn't one whole row, or a comment"
+      :wrong_tag(line) => "the sheet's line {line} has a wrong number, or is from another sheet"
     }
   }
 }

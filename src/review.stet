@@ -1,0 +1,96 @@
+// Goes through an edited sheet, and works out the files to change and the rows to send back.
+import ./journal { Change }
+import ./origin { Origin, Source }
+import ./plan { Conflict, Plan, Proposal }
+import ./reading { Reading, text_of, word_end, word_start }
+import ./sheet { EditedRow }
+
+pub type Review {
+  pub readonly changes: List<Change> = [],
+  pub readonly edit_lines: List<Text> = [],  // a description of each accepted edit
+  pub readonly returned: Origin,
+  returned_rows: List<sheet.Row> = [],
+}
+
+pub data UnknownRow { number: Int }
+
+pub UnknownRow is Shown {
+  fn text(self) -> LogLine { "the sheet was made without a row {@number}" }
+}
+
+// Returns the rows that were changed. `first` is the number of the source's first row.
+fn proposals_in(
+  gathered: Reading,
+  source: Source,
+  first: Int,
+  rows: [EditedRow],
+) -> List<Proposal> {
+  rows.filter_map(row => {
+    excerpt = source.excerpts[row.number - first]
+    if gathered.chars[excerpt.start..excerpt.end] == row.excerpt { return none }
+    Proposal { excerpt, wanted: row.excerpt }
+  })
+}
+
+// `rows` are in the order of their numbers.
+pub fn Review.new(made_from: Origin, rows: [EditedRow]) -> Review {
+  row_count = made_from.row_count()
+  if rows.first_where(row => not (1 <= row.number <= row_count)) is some(row) {
+    fail UnknownRow { number: row.number }
+  }
+
+  var review = Review { returned: Origin { forms: made_from.forms, sources: [] } }, first = 1
+  for source in made_from.sources {
+    start = rows.partition_point(row => row.number < first)
+    end = rows.partition_point(row => row.number < first + source.excerpts.size)
+    gathered = Reading(source.text, made_from.forms)
+    proposals = proposals_in(gathered, source, first, rows[start..end])
+    if not proposals.is_empty() {
+      review.record(source.name, gathered, plan.settle(gathered, proposals, made_from.forms))
+    }
+
+    first += source.excerpts.size
+  }
+
+  review
+}
+
+fn Review.record(edit self, name: Str, before: Reading, settled: Plan) {
+  if settled.made.source != before.source {
+    @changes.push(Change { name, before: before.source, after: settled.made.source })
+  }
+
+  for change in settled.accepted.changes {
+    place = "{sheet.one_line(name)}:{before.line_at(change.span.start)}"
+    removed = text_of(before.chars[change.span.start..change.span.end])
+    @edit_lines.push("{place}: [{removed}] → [{text_of(change.text)}]")
+  }
+
+  @send_back(name, settled.made, settled.conflicts.filter_map(each => each))
+}
+
+fn Review.send_back(edit self, name: Str, text: Reading, conflicts: [Conflict]) {
+  if conflicts.is_empty() { return }
+  excerpts = conflicts.map(conflict => conflict.excerpt)
+  @returned.sources.push(Source { name, text: text.source, excerpts })
+  for conflict in conflicts {
+    now = text_of(text.chars[conflict.excerpt.start..conflict.excerpt.end])
+    offered = text_of(conflict.offered)
+    @returned_rows.push(sheet.Row {
+      label: "{name}:{text.line_at(conflict.excerpt.start)}",
+      lead: "",
+      // A blank excerpt would count as a deleted row.
+      rest: if offered.is_blank() { "{word_start}{word_end}" } else { offered },
+      comments: [conflict.reason.explanation, "The text reads: {now}"],
+    })
+  }
+}
+
+const instructions: List<Text> = [
+  "These rows weren't applied. Edit them, and then pass this sheet to `concord apply`.",
+  "Where rows disagree, make them agree, or delete the ones that are wrong.",
+]
+
+pub fn Review.render_returned(self, id: sheet.Id) -> Text {
+  sheet.render(id, instructions, @returned_rows)
+}
