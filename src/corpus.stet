@@ -48,6 +48,8 @@ pub fn Corpus.each_text(self, visit: fn(Str, Str)) {
   }
 }
 
+pub fn Corpus.read(self, name: Str) -> Text { @folder.read_text(name) }
+
 // Returns the id for the origin's sheet.
 pub fn Corpus.remember(self, made_from: Origin) -> sheet.Id {
   (saved, id) = made_from.encode()

@@ -115,3 +115,11 @@ pub fn Patch.follow(self, excerpt: Span) -> Passage {
   after = Span { start: before.start + @shifts[first], end: before.end + @shifts[end] }
   Passage { before, after, changes }
 }
+
+// Returns where a position ends up. If it's in text that was replaced, that's only rough.
+pub fn Patch.position(self, at: Size) -> Size {
+  next = @changes.partition_point(change => change.span.end <= at)
+  moved = at + @shifts[next]
+  change = @changes.get(next) else return moved
+  min(moved, change.span.start + @shifts[next] + change.text.size)
+}

@@ -205,3 +205,28 @@ test "a damaged sheet, or one for another corpus, changes nothing" with scenario
     expect sagas() == (egla, njala)
   })
 }
+
+test "applying a sheet twice is the same as applying it once" with scenarios {
+  with_sheet(() => {
+    replace_all("sheet", "heim", "heim aptr")
+    expect run_command("apply sagas sheet").exit_code == 0
+    expect run_command("apply sagas sheet") == CommandResult { stdout: "No text was changed.\n" }
+    expect sagas() == (egla.replace("heim", "heim aptr"), njala)
+  })
+}
+
+test "a text that was edited after gathering keeps that edit" with scenarios {
+  with_sheet(() => {
+    replace_all("sheet", "ungr", "ungur")
+    write_file("sagas/egla", "Kapítuli 1.\n" + egla)
+    replace_all("sagas/more/njala", "mælti", "sagði")
+    expect run_command("apply sagas sheet --conflicts again").exit_code == 1
+    expect sagas() == ("Kapítuli 1.\n" + respelled(egla), njala.replace("mælti", "sagði"))
+    expect rows("again") == ["more/njala:1 Þá sagði Konungr: far vel"]
+    expect contents("again").contains("# You wrote: Þá mælti Konungur: far vel\n")
+
+    replace_all("again", "ungr", "ungur")
+    expect run_command("apply sagas again").exit_code == 0
+    expect sagas().1 == respelled(njala).replace("mælti", "sagði")
+  })
+}

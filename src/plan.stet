@@ -11,14 +11,21 @@ import ./words
 pub table Reason | explanation: Str {
   contested      | "Another row changes this passage differently."
   makes_marker   | "What was typed would be read as a line marker, or as part of one."
+  source_changed | "This passage has changed since it was gathered."
 }
 
-// An edited row. It's `held` if it's already known that it can't be accepted.
-pub data Proposal { excerpt: Span, wanted: List<Char>, held: Reason? = none }
+// An edited row. It's `held` if it's already known that it can't be accepted. `unplaced` is what
+// the scholar wrote, if that was for a passage that's no longer there.
+pub data Proposal {
+  excerpt: Span,
+  wanted: List<Char>,
+  held: Reason? = none,
+  unplaced: List<Char>? = none,
+}
 
 // A row that comes back. `excerpt` is its place in the new text, and `offered` is how that would
 // read with the row's edits.
-pub data Conflict { reason: Reason, excerpt: Span, offered: List<Char> }
+pub data Conflict { reason: Reason, excerpt: Span, offered: List<Char>, unplaced: List<Char>? }
 
 pub data Plan {
   made: Reading,
@@ -36,17 +43,22 @@ fn carry_over(
   source: [Char],
   made: [Char],
   accepted: Patch,
-  excerpt: Span,
+  proposal: Proposal,
   unmade: [Edit],
   reason: Reason,
 ) -> Conflict {
-  passage = accepted.follow(excerpt)
+  passage = accepted.follow(proposal.excerpt)
   changes = (passage.changes + unmade).sorted_by(change => (change.span.start, change.span.end))
   wide = words.widen(made, passage.after)
   offered = made[wide.start..passage.after.start]
     + edits.applied(source, passage.before, changes)
     + made[passage.after.end..wide.end]
-  Conflict { reason, excerpt: without_outer_spaces(made, wide), offered }
+  Conflict {
+    reason,
+    excerpt: without_outer_spaces(made, wide),
+    offered,
+    unplaced: proposal.unplaced,
+  }
 }
 
 // A sheet can't show these, so they would seem to have been deleted.
@@ -79,8 +91,7 @@ pub fn settle(source: Reading, proposals: [Proposal], forms: [markers.Form]) -> 
 
   accepted = Patch(verdict.accepted)
   conflicts = List.filled_by(proposals.size, row => held[row].map(reason => {
-    excerpt = proposals[row].excerpt
-    carry_over(source.chars, made.chars, accepted, excerpt, verdict.unmade[row], reason)
+    carry_over(source.chars, made.chars, accepted, proposals[row], verdict.unmade[row], reason)
   }))
 
   Plan { made, accepted, conflicts }

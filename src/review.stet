@@ -1,4 +1,6 @@
 // Goes through an edited sheet, and works out the files to change and the rows to send back.
+import io
+import ./drift
 import ./journal { Change }
 import ./origin { Origin, Source }
 import ./plan { Conflict, Plan, Proposal }
@@ -32,8 +34,12 @@ fn proposals_in(
   })
 }
 
-// `rows` are in the order of their numbers.
-pub fn Review.new(made_from: Origin, rows: [EditedRow]) -> Review {
+// `rows` are in the order of their numbers. `read` returns what a source holds now.
+pub fn Review.new(
+  made_from: Origin,
+  rows: [EditedRow],
+  read: fn(Str) -> Text fails io.Error,
+) -> Review {
   row_count = made_from.row_count()
   if rows.first_where(row => not (1 <= row.number <= row_count)) is some(row) {
     fail UnknownRow { number: row.number }
@@ -46,7 +52,12 @@ pub fn Review.new(made_from: Origin, rows: [EditedRow]) -> Review {
     gathered = Reading(source.text, made_from.forms)
     proposals = proposals_in(gathered, source, first, rows[start..end])
     if not proposals.is_empty() {
-      review.record(source.name, gathered, plan.settle(gathered, proposals, made_from.forms))
+      current = Reading(read(source.name), made_from.forms)
+      review.record(
+        source.name,
+        current,
+        drift.settle(gathered, current, proposals, made_from.forms),
+      )
     }
 
     first += source.excerpts.size
@@ -76,12 +87,21 @@ fn Review.send_back(edit self, name: Str, text: Reading, conflicts: [Conflict]) 
   for conflict in conflicts {
     now = text_of(text.chars[conflict.excerpt.start..conflict.excerpt.end])
     offered = text_of(conflict.offered)
+    var comments: List<Text> = [conflict.reason.explanation]
+    comments.push(
+      if conflict.unplaced is some(typed) {
+        "You wrote: {text_of(typed)}"
+      } else {
+        "The text reads: {now}"
+      }
+    )
+
     @returned_rows.push(sheet.Row {
       label: "{name}:{text.line_at(conflict.excerpt.start)}",
       lead: "",
       // A blank excerpt would count as a deleted row.
       rest: if offered.is_blank() { "{word_start}{word_end}" } else { offered },
-      comments: [conflict.reason.explanation, "The text reads: {now}"],
+      comments,
     })
   }
 }

@@ -1,0 +1,76 @@
+import ./reading { text_of }
+import ./samples { Phrase }
+
+const bar: List<markers.Form> = ["|"]
+
+// Each row has the first and last words of its excerpt, and how it should read. Returns the new
+// text, and the rows that come back.
+fn outcome(gathered: Str, current: Str, rows: [(Size, Size, Text)]) -> (Text, List<Text>) {
+  source = Reading(gathered, bar)
+  all = words.find(source.chars)
+  proposals = rows.map(((first, last, wanted)) => Proposal {
+    excerpt: all[first].hull(all[last]),
+    wanted: wanted.char_list().map(each => reading.shown(each)),
+  })
+
+  settled = settle(source, Reading(current, bar), proposals, bar)
+  returned = settled.conflicts.filter_map(each => {
+    conflict = try each
+    "{conflict.reason}: {text_of(conflict.offered)}"
+  })
+
+  (settled.made.source, returned)
+}
+
+test "a row follows its passage" {
+  expect outcome("a b c d", "new words a b c d", [(2, 3, "C d")]) == ("new words a b C d", [])
+  expect outcome("a b c", "x a b c y", [(0, 2, "a B c")]) == ("x a B c y", [])
+  expect outcome("a bb c", "a b|b c", [(1, 1, "BB")]) == ("a B|B c", [])
+}
+
+test "a row whose passage has changed comes back as it reads now" {
+  expect outcome("a b c d", "a bee c d", [(0, 1, "A b"), (3, 3, "D")])
+    == ("a bee c D", ["source_changed: a bee"])
+  expect outcome("a b", "", [(0, 1, "A b")]) == ("", ["source_changed: "])
+}
+
+test "a row isn't placed in one of two copies of its passage by guessing" {
+  expect outcome("x a b y", "x a b a b y", [(1, 2, "A b")]).0 == "x a b a b y"
+}
+
+test "a row doesn't win because its rival's passage has changed" {
+  expect outcome("a b c", "A b c", [(0, 1, "a x"), (1, 2, "y c")])
+    == ("A b c", ["contested: A b", "contested: y c"])
+}
+
+test "an edit that has been made isn't made again" {
+  expect outcome("a b c d", "a b x c d", [(0, 1, "a b x")]) == ("a b x c d", [])
+  expect outcome("a b c d", "a b x c D", [(0, 1, "a b x")]) == ("a b x c D", [])
+}
+
+test "applying a row again changes nothing, whatever has happened elsewhere" (
+  left: Phrase,
+  before: Phrase,
+  after: Phrase,
+  right: Phrase,
+  addition: Phrase,
+) {
+  gathered = "{left.text()} {before.text()} {right.text()} end"
+  first = left.rest.size + 1
+  rows: List<(Size, Size, Text)> = [(first, first + before.rest.size, after.text())]
+  current = "{outcome(gathered, gathered, rows).0} {addition.text()}"
+  expect outcome(gathered, current, rows).0 == current
+}
+
+test "what somebody else wrote is kept, and the row is made or comes back" (
+  left: Phrase,
+  their_left: Phrase,
+  right: Phrase,
+  their_right: Phrase,
+) {
+  gathered = "{left.text()} jarl {right.text()}"
+  current = "{their_left.text()} jarl {their_right.text()}"
+  at = left.rest.size + 1
+  (made, returned) = outcome(gathered, current, [(at, at, "iarl")])
+  expect made == if returned.is_empty() { current.replace("jarl", "iarl") } else { current }
+}
