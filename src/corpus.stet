@@ -1,7 +1,9 @@
 // A folder of texts, and the records that concord keeps inside it.
+import file_details
 import io
 import ./journal
 import ./origin { Origin }
+import ./review { Found }
 import ./sheet
 
 const sheets = ".concord/sheets"
@@ -48,7 +50,28 @@ pub fn Corpus.each_text(self, visit: fn(Str, Str)) {
   }
 }
 
-pub fn Corpus.read(self, name: Str) -> Text { @folder.read_text(name) }
+// A commit replaces a file and doesn't write to it, so the system wouldn't enforce its permissions.
+fn Corpus.may_write(self, name: Str) -> Bool {
+  file = @folder.open_to_write(name, create: false) catch io.Error { reason: :denied, .. } {
+    return false
+  }
+
+  (file_details.metadata_of(file).mode & 0o222) != 0  // Even root leaves a read-only file alone.
+}
+
+// Reads a source that's about to be changed.
+pub fn Corpus.examine(self, name: Str) -> Found {
+  text = @folder.read_text(name) catch e {
+    return match e.reason {
+      :missing | :link | :is_folder | :not_folder | :not_file | :not_utf8 => :unavailable(:missing)
+      :denied => :unavailable(:protected)
+      else => fail e
+    }
+  }
+
+  if @folder.is_open_for_writing(name) == true { return :unavailable(:in_use) }
+  if @may_write(name) { :text(text) } else { :unavailable(:protected) }
+}
 
 // Returns the id for the origin's sheet.
 pub fn Corpus.remember(self, made_from: Origin) -> sheet.Id {

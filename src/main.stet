@@ -88,7 +88,7 @@ fn save_conflicts(texts: Corpus, reviewed: Review, options: Apply) -> Text {
 fn run_apply(folder: Path, sheet_path: Path, options: Apply) -> Outcome {
   edited = sheet.parse(io.read_text(sheet_path))
   texts = Corpus.open(folder)
-  reviewed = Review(texts.recall(edited.id), edited.rows, name => texts.read(name))
+  reviewed = Review(texts.recall(edited.id), edited.rows, name => texts.examine(name))
   edits = reviewed.edit_lines.size.with_noun("edit", "edits")
   totals = "{edits} in {reviewed.changes.size.with_noun("text", "texts")}"
   conflict_count = reviewed.returned.row_count()

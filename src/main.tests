@@ -1,5 +1,5 @@
 // These tests run the real main on a simulated machine.
-import server/scenarios { CommandResult, read_file, run_command, write_file }
+import server/scenarios { CommandResult, read_file, remove_file, run_command, write_file }
 
 const egla = "<lb n='1'/>Haraldr kon<lb n='2'/>ungr ok Eiríkr\n<lb n='3'/>konungr fóru heim.\n"
 const njala = "Þá mælti Konungr: far vel.\r\n"
@@ -228,5 +228,19 @@ test "a text that was edited after gathering keeps that edit" with scenarios {
     replace_all("again", "ungr", "ungur")
     expect run_command("apply sagas again").exit_code == 0
     expect sagas().1 == respelled(njala).replace("mælti", "sagði")
+  })
+}
+
+test "the rows of a missing text wait in the conflicts until it's back" with scenarios {
+  with_sheet(() => {
+    replace_all("sheet", "ungr", "ungur")
+    remove_file("sagas/egla")
+    expect run_command("apply sagas sheet --conflicts again").exit_code == 1
+    expect read_file("sagas/egla") is none
+    expect contents("sagas/more/njala") == respelled(njala)
+
+    write_file("sagas/egla", egla)
+    expect run_command("apply sagas again").exit_code == 0
+    expect sagas() == (respelled(egla), respelled(njala))
   })
 }

@@ -12,6 +12,9 @@ pub table Reason | explanation: Str {
   contested      | "Another row changes this passage differently."
   makes_marker   | "What was typed would be read as a line marker, or as part of one."
   source_changed | "This passage has changed since it was gathered."
+  missing        | "The file is gone, or is no longer UTF-8 text. Restore it, and apply this again."
+  protected      | "You may not change the file. Once you may, apply this again."
+  in_use         | "Another program is writing to the file. Once it's done, apply this again."
 }
 
 // An edited row. It's `held` if it's already known that it can't be accepted. `unplaced` is what

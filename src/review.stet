@@ -14,6 +14,9 @@ pub type Review {
   returned_rows: List<sheet.Row> = [],
 }
 
+// What a source holds now, or why it can't be changed.
+pub type Found = text(Text) | unavailable(plan.Reason)
+
 pub data UnknownRow { number: Int }
 
 pub UnknownRow is Shown {
@@ -34,11 +37,12 @@ fn proposals_in(
   })
 }
 
-// `rows` are in the order of their numbers. `read` returns what a source holds now.
+// `rows` are in the order of their numbers. `examine` is asked about each source with an edited
+// row.
 pub fn Review.new(
   made_from: Origin,
   rows: [EditedRow],
-  read: fn(Str) -> Text fails io.Error,
+  examine: fn(Str) -> Found fails io.Error,
 ) -> Review {
   row_count = made_from.row_count()
   if rows.first_where(row => not (1 <= row.number <= row_count)) is some(row) {
@@ -52,18 +56,26 @@ pub fn Review.new(
     gathered = Reading(source.text, made_from.forms)
     proposals = proposals_in(gathered, source, first, rows[start..end])
     if not proposals.is_empty() {
-      current = Reading(read(source.name), made_from.forms)
-      review.record(
-        source.name,
-        current,
-        drift.settle(gathered, current, proposals, made_from.forms),
-      )
+      review.add(source.name, gathered, examine(source.name), proposals)
     }
 
     first += source.excerpts.size
   }
 
   review
+}
+
+fn Review.add(edit self, name: Str, gathered: Reading, found: Found, proposals: [Proposal]) {
+  forms = @returned.forms
+  match found {
+    :text(text) => {
+      current = Reading(text, forms)
+      @record(name, current, drift.settle(gathered, current, proposals, forms))
+    }
+    :unavailable(reason) => {
+      @record(name, gathered, plan.settle(gathered, plan.hold_all(proposals, reason), forms))
+    }
+  }
 }
 
 fn Review.record(edit self, name: Str, before: Reading, settled: Plan) {
@@ -92,7 +104,7 @@ fn Review.send_back(edit self, name: Str, text: Reading, conflicts: [Conflict]) 
       if conflict.unplaced is some(typed) {
         "You wrote: {text_of(typed)}"
       } else {
-        "The text reads: {now}"
+        "Without your edit: {now}"
       }
     )
 
