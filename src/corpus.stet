@@ -22,6 +22,10 @@ pub fn Corpus.open(path: Path) -> Corpus {
 fn recover(folder: io.Folder) {
   :rolled_back(stranded) = journal.recover(folder) else return
   warn("rolled back a commit that didn't finish")
+  warn_of(folder, stranded)
+}
+
+fn warn_of(folder: io.Folder, stranded: [journal.Stranded]) {
   for each in stranded {
     other = folder.name_of(each.other_version)
     warn("{each.name} has been changed since, so it was left. Its other version is {other}")
@@ -106,4 +110,12 @@ pub fn Corpus.commit(self, changes: [journal.Change]) -> Int {
     recover(@folder) catch e { warn("couldn't roll back: {e}. Run `concord recover`") }
     fail failure
   }
+}
+
+// Returns false if somebody changed one of the files while it was being restored.
+pub fn Corpus.undo(self, number: Int) -> Bool {
+  journal.reopen(@folder, number)
+  :rolled_back(stranded) = journal.recover(@folder) else fail @folder.error(journal.home, :changed)
+  warn_of(@folder, stranded)
+  stranded.is_empty()
 }

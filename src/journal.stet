@@ -124,6 +124,29 @@ fn parent_of(name: Str) -> Text {
   if last is none { "" } else { parent }
 }
 
+pub type CannotUndo = no_commit(number: Int) | changed_since(name: Text)
+
+pub CannotUndo is Shown {
+  fn text(self) -> LogLine {
+    match self {
+      :no_commit(number) => "there's no commit {number}"
+      :changed_since(name) => "{name} has changed since that commit, so nothing was undone"
+    }
+  }
+}
+
+// Marks a commit as unfinished, so that `recover` rolls it back.
+pub fn reopen(folder: io.Folder, number: Int) {
+  done = "{home}/commit-{number}"
+  if not folder.exists(done) { fail CannotUndo.no_commit(number) }
+  for entry in read_manifest(folder, done).entries {
+    if digest_of(folder, entry.name) != entry.after { fail CannotUndo.changed_since(entry.name) }
+    if folder.is_open_for_writing(entry.name) == true { fail folder.error(entry.name, :busy) }
+  }
+
+  folder.rename(done, pending)
+}
+
 pub type Recovery = not_needed | rolled_back(List<Stranded>)
 
 // Clears up after a commit that didn't finish. Call it, under the lock, before reading any file.

@@ -13,6 +13,7 @@ import ./words
 type Command =
   | gather(corpus: cli.File, words: Patterns, Gather)  // make a sheet of the words' occurrences
   | apply(corpus: cli.File, sheet: cli.File, Apply)    // write a sheet's edits to the texts
+  | undo(corpus: cli.File, commit: Int)                // restore the texts that a commit changed
   | recover(corpus: cli.File)                          // roll back a commit that was interrupted
 
 type Patterns = List<words.Pattern> where it.size > 0
@@ -116,10 +117,17 @@ fn run_apply(folder: Path, sheet_path: Path, options: Apply) -> Outcome {
   if conflict_count == 0 { :done } else { :needs_attention }
 }
 
+fn run_undo(folder: Path, number: Int) -> Outcome {
+  if not Corpus.open(folder).undo(number) { return :needs_attention }
+  Console.print("Undid commit {number}.")
+  :done
+}
+
 fn run(command: Command) -> Outcome {
   match command {
     :gather(folder, patterns, options) => run_gather(folder.path(), patterns, options)
     :apply(folder, file, options) => run_apply(folder.path(), file.path(), options)
+    :undo(folder, number) => run_undo(folder.path(), number)
     :recover(folder) => {
       _recovered = Corpus.open(folder.path())
       :done

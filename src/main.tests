@@ -244,3 +244,32 @@ test "the rows of a missing text wait in the conflicts until it's back" with sce
     expect sagas() == (respelled(egla), respelled(njala))
   })
 }
+
+// Gives a sheet that respells the word in both texts.
+fn with_edited_sheet(scene: fn()) {
+  with_sheet(() => {
+    replace_all("sheet", "ungr", "ungur")
+    scene()
+  })
+}
+
+test "a commit can be undone, and then made again" with scenarios {
+  with_edited_sheet(() => {
+    expect run_command("apply sagas sheet").exit_code == 0
+    expect run_command("undo sagas 1") == CommandResult { stdout: "Undid commit 1.\n" }
+    expect sagas() == (egla, njala)
+    expect run_command("undo sagas 1")
+      == CommandResult { exit_code: 2, stderr: "concord: there's no commit 1\n" }
+    expect run_command("apply sagas sheet").exit_code == 0
+    expect sagas() == (respelled(egla), respelled(njala))
+  })
+}
+
+test "an undo that would lose later work is refused whole" with scenarios {
+  with_edited_sheet(() => {
+    expect run_command("apply sagas sheet").exit_code == 0
+    write_file("sagas/more/njala", "later work")
+    expect run_command("undo sagas 1").exit_code == 2
+    expect sagas() == (respelled(egla), "later work")
+  })
+}
