@@ -1,5 +1,9 @@
 // These tests run the real main on a simulated machine.
-import server/scenarios { CommandResult, read_file, remove_file, run_command, write_file }
+import sim
+import server/scenarios {
+  CommandResult, check_all_or_nothing, check_concurrent, read_file, remove_file, run_command,
+  write_file,
+}
 
 const egla = "<lb n='1'/>Haraldr kon<lb n='2'/>ungr ok Eiríkr\n<lb n='3'/>konungr fóru heim.\n"
 const njala = "Þá mælti Konungr: far vel.\r\n"
@@ -271,5 +275,52 @@ test "an undo that would lose later work is refused whole" with scenarios {
     write_file("sagas/more/njala", "later work")
     expect run_command("undo sagas 1").exit_code == 2
     expect sagas() == (respelled(egla), "later work")
+  })
+}
+
+// This shows the state of both texts, after recovering as every command does.
+const show_state = "apply sagas sheet --dry-run"
+
+test "whatever fails, an apply is all or nothing" with scenarios {
+  set_time_limit(120s)
+  with_edited_sheet(() => check_all_or_nothing("apply sagas sheet", reads: [show_state]))
+}
+
+test "whatever fails, an undo is all or nothing" with scenarios {
+  set_time_limit(120s)
+  with_edited_sheet(() => {
+    expect run_command("apply sagas sheet").exit_code == 0
+    check_all_or_nothing("undo sagas 1", reads: [show_state])
+  })
+}
+
+test "two commands at once act as if one ran after the other" with scenarios {
+  set_time_limit(120s)
+  with_edited_sheet(() => {
+    expect run_command("gather sagas heim vel -c 0 -o other").exit_code == 0
+    replace_all("other", "▸", "▸all")
+    second =
+      each("apply sagas sheet", "apply sagas other", "undo sagas 1", "gather sagas ok -o new")
+    check_concurrent("apply sagas sheet", second, reads: [
+      show_state,
+      "apply sagas other --dry-run",
+    ])
+  })
+}
+
+test "an editor that saves at any moment of an apply loses nothing" with scenarios {
+  set_time_limit(120s)
+  with_edited_sheet(() => {
+    operation = each(1..=150)
+    (result, saved) = sim.pause_at_file_operation(
+      operation,
+      1m,
+      () => run_command("apply sagas sheet"),
+      _ => write_file("sagas/more/njala", "their work"),
+    )
+
+    if operation == 150 { expect saved is none }  // So no operation was left out.
+    expect sagas().1 == if saved is none { respelled(njala) } else { "their work" }
+    expect sagas().0 == if result.exit_code == 2 { egla } else { respelled(egla) }
   })
 }
