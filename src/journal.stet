@@ -48,8 +48,37 @@ fn next_number(folder: io.Folder, prefix: Str) -> Int {
   Int(taken.max() else 0) + 1
 }
 
+fn aside_of(slot: Str) -> Text { "{slot}.aside" }
+
 fn exchange(folder: io.Folder, slot: Str, name: Str) {
-  if not folder.swap(slot, name) { fail folder.error(name, :unsupported) }
+  if folder.swap(slot, name) { return }
+
+  // Some disks, such as NFS, can't do it in one step. None of these three overwrites anything.
+  folder.rename_new(name, aside_of(slot))
+  folder.rename_new(slot, name)
+  folder.rename_new(aside_of(slot), slot)
+}
+
+// Finishes or undoes an exchange that stopped between its steps. Returns false if it can do
+// neither, because somebody has made a new file with that name.
+fn mend_exchange(folder: io.Folder, slot: Str, name: Str) -> Bool {
+  aside = aside_of(slot)
+  if not folder.exists(aside) { return true }
+
+  // On such a disk a move is a link and then a removal, so a file may have been left with two
+  // names.
+  if not folder.exists(slot) or digest_of(folder, slot) == digest_of(folder, name) {
+    folder.rename(aside, slot)
+  } else if not folder.exists(name) {
+    folder.rename_new(aside, name)
+  }
+
+  in_aside = digest_of(folder, aside)
+  if in_aside == digest_of(folder, name) or in_aside == digest_of(folder, slot) {
+    folder.remove(aside)
+  }
+
+  not folder.exists(aside)
 }
 
 fn prepare(folder: io.Folder, changes: [Change]) -> Manifest {
@@ -107,7 +136,10 @@ fn roll_back(folder: io.Folder) -> List<Stranded> {
   rescued = "{home}/rescued-{next_number(folder, "rescued-")}"
   var stranded = List<Stranded>()
   for index, entry in manifest.entries {
-    if not restore(folder, "{pending}/{index}", entry) {
+    slot = "{pending}/{index}"
+    if not mend_exchange(folder, slot, entry.name) {
+      stranded.push(Stranded { name: entry.name, other_version: aside_of("{rescued}/{index}") })
+    } else if not restore(folder, slot, entry) {
       stranded.push(Stranded { name: entry.name, other_version: "{rescued}/{index}" })
     }
   }

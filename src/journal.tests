@@ -53,10 +53,12 @@ test "a file that's restored by hand after a crash needs no rescue" {
 }
 
 test "a power cut at any point leaves all of a commit or none" {
-  cut = each(0..=40)
+  Disk.supports_swaps = each(true, false)
+  Disk.supports_new_renames = Disk.supports_swaps or each(true, false)
+  cut = each(0..=60)
   Disk.power_loss_after = cut
   is_done = (commit(texts(), changes) == 1) catch _ { false }
-  if cut == 40 { expect is_done }  // So no point was left out.
+  if cut == 60 { expect is_done }  // So no point was left out.
   Disk.restart(each(0..10))
   expect recover(texts()) is :not_needed | :rolled_back([])
   expect state() == "new a, new b" or (not is_done and state() == "old a, old b")

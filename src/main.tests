@@ -281,14 +281,27 @@ test "an undo that would lose later work is refused whole" with scenarios {
 // This shows the state of both texts, after recovering as every command does.
 const show_state = "apply sagas sheet --dry-run"
 
+// Tries a local disk, and one that's like NFS.
+fn on_each_disk() {
+  is_local = each(true, false)
+  scenarios.main_host().edit_disk(disk => {
+    disk.supports_swaps = is_local
+    disk.supports_new_renames = is_local
+  })
+}
+
 test "whatever fails, an apply is all or nothing" with scenarios {
   set_time_limit(120s)
-  with_edited_sheet(() => check_all_or_nothing("apply sagas sheet", reads: [show_state]))
+  with_edited_sheet(() => {
+    on_each_disk()
+    check_all_or_nothing("apply sagas sheet", reads: [show_state])
+  })
 }
 
 test "whatever fails, an undo is all or nothing" with scenarios {
   set_time_limit(120s)
   with_edited_sheet(() => {
+    on_each_disk()
     expect run_command("apply sagas sheet").exit_code == 0
     check_all_or_nothing("undo sagas 1", reads: [show_state])
   })
@@ -311,7 +324,8 @@ test "two commands at once act as if one ran after the other" with scenarios {
 test "an editor that saves at any moment of an apply loses nothing" with scenarios {
   set_time_limit(120s)
   with_edited_sheet(() => {
-    operation = each(1..=150)
+    on_each_disk()
+    operation = each(1..=200)
     (result, saved) = sim.pause_at_file_operation(
       operation,
       1m,
@@ -319,7 +333,7 @@ test "an editor that saves at any moment of an apply loses nothing" with scenari
       _ => write_file("sagas/more/njala", "their work"),
     )
 
-    if operation == 150 { expect saved is none }  // So no operation was left out.
+    if operation == 200 { expect saved is none }  // So no operation was left out.
     expect sagas().1 == if saved is none { respelled(njala) } else { "their work" }
     expect sagas().0 == if result.exit_code == 2 { egla } else { respelled(egla) }
   })
