@@ -40,10 +40,11 @@ fn Drift.touches(self, passage: Span) -> Bool {
 }
 
 // Whether a row still means what it did. Text may have been added right beside its excerpt, unless
-// the row changes that end too.
+// the row does more at that end than respell a word.
 fn Drift.spares(self, earlier: [Char], proposal: Proposal) -> Bool {
   changes = edits.between(earlier, proposal.excerpt, proposal.wanted)
-  not @enters(proposal.excerpt) and not changes.any(change => @touches(change.reach))
+  not @enters(proposal.excerpt)
+    and changes.all(change => change.is_respelling or not @touches(change.reach))
 }
 
 // Turns a row into one that asks for nothing, and comes back showing what's there now.

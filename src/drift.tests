@@ -24,7 +24,8 @@ fn outcome(gathered: Str, current: Str, rows: [(Size, Size, Text)]) -> (Text, Li
 
 test "a row follows its passage" {
   expect outcome("a b c d", "new words a b c d", [(2, 3, "C d")]) == ("new words a b C d", [])
-  expect outcome("a b c", "x a b c y", [(0, 2, "a B c")]) == ("x a B c y", [])
+  expect outcome("a b c", "x a b c y", [(0, 2, "A b C")]) == ("x A b C y", [])
+  expect outcome("a b", "a b y", [(0, 1, "a b z")]) == ("a b y", ["source_changed: a b y"])
   expect outcome("a bb c", "a b|b c", [(1, 1, "BB")]) == ("a B|B c", [])
 }
 
