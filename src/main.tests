@@ -338,3 +338,63 @@ test "an editor that saves at any moment of an apply loses nothing" with scenari
     expect sagas().0 == if result.exit_code == 2 { egla } else { respelled(egla) }
   })
 }
+
+// What a row does to one word.
+table Opinion | ending: Str {
+  keep        | ""
+  one         | "ur"
+  other       | "s"
+}
+
+// For each word of a text, the row around it: none if it's deleted, and otherwise its opinions of
+// the word before, its own word and the word after.
+type ModelRows = List<[Opinion; 3]?> where 1 <= it.size <= 12
+
+fn opinion_of(model: ModelRows, row: Int, word: Int) -> Opinion {
+  opinions = model[row] else return :keep
+  if 0 <= word < model.size and (word - row).abs() <= 1 { opinions[word - row + 1] } else { :keep }
+}
+
+fn is_contradicted(model: ModelRows, row: Int) -> Bool {
+  any word in 0..model.size {
+    any rival in 0..model.size {
+      (opinion_of(model, row, word), opinion_of(model, rival, word)) is (:one, :other)
+        | (:other, :one)
+    }
+  }
+}
+
+test "apply matches a model of the spec" (model: ModelRows) with scenarios {
+  // Every word has the same spelling, and a marker inside it.
+  var before = "", after = "", contradicted = 0
+  for word in 0..model.size {
+    var ending = ""
+    for row in 0..model.size {
+      opinion = opinion_of(model, row, word)
+      if opinion != :keep and not is_contradicted(model, row) { ending = opinion.ending }
+    }
+
+    before += "kon<lb n='{word}'/>ung\r\n"
+    after += "kon<lb n='{word}'/>ung{ending}\r\n"
+    if is_contradicted(model, word) { contradicted += 1 }
+  }
+
+  with_sagas(() => {
+    write_file("sagas/model", before)
+    expect run_command("gather sagas konung -c 1 -o sheet").exit_code == 0
+    for row in 0..model.size {
+      var typed = List<Text>()
+      for word in max(row - 1, 0)..min(row + 2, model.size) {
+        typed.push("konung{opinion_of(model, row, word).ending}")
+      }
+
+      edit_row("sheet", row + 1, line => {
+        if model[row] is none { "" } else { "{line.cut_text("│").0}││{typed.join("↵")}│ {row + 1}" }
+      })
+    }
+
+    expect run_command("apply sagas sheet --conflicts again").exit_code == u8(min(contradicted, 1))
+    expect contents("sagas/model") == after
+    if contradicted > 0 { expect rows("again").size == contradicted }
+  })
+}
