@@ -4,6 +4,7 @@ import io
 import system
 import ./corpus { Corpus }
 import ./gather { Concordance }
+import ./journal
 import ./markers
 import ./review { Review }
 import ./sheet
@@ -52,6 +53,9 @@ fn save_sheet(path: Path, text: Str) {
 }
 
 fn run_gather(folder: Path, patterns: Patterns, options: Gather) -> Outcome {
+  // Gathering never makes a commit.
+  claim never uses journal.commit
+
   texts = Corpus.open(folder)
   forms = if options.markers.is_empty() { markers.tei } else { options.markers }
   var concordance = Concordance(words.Query(patterns, options.match_case), options.context, forms)
@@ -87,6 +91,10 @@ fn save_conflicts(texts: Corpus, reviewed: Review, options: Apply) -> Text {
 }
 
 fn run_apply(folder: Path, sheet_path: Path, options: Apply) -> Outcome {
+  // A dry run makes no commit and no sheet, and a real one makes one commit at most.
+  claim if options.dry_run { Corpus.commit never called and save_conflicts never called }
+  claim Corpus.commit.calls.size <= 1
+
   edited = sheet.parse(io.read_text(sheet_path))
   texts = Corpus.open(folder)
   reviewed = Review(texts.recall(edited.id), edited.rows, name => texts.examine(name))

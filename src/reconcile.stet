@@ -32,12 +32,24 @@ fn zone(change: Edit) -> Span {
 // An edit, by its row and its position among that row's.
 data Member { row: Size, index: Size, zone: Span }
 
+// Whether each of the site's edits is one that its row asked for.
+spec fn is_from(site: Site, requests: [Request]) -> Bool {
+  every share in site.shares {
+    share.row < requests.size
+      and every change in share.changes { requests[share.row].changes.has(change) }
+  }
+}
+
 fn site_of(members: [Member], requests: [Request]) -> Site {
+  claim is_from(result, requests)
+
   ordered = members.sorted_by(member => (member.row, member.index))
   shares = ordered.chunks_by(member => member.row).map(run => {
-    changes = run.map(member => requests[member.row].changes[member.index])
+    row = run[0].row
+    request = requests[row]
+    changes = run.map(member => request.changes[member.index])
     reach = joint(changes.map(change => change.reach))
-    Share { row: run[0].row, changes, reach }
+    Share { row, changes, reach }
   })
 
   reach = joint(shares.map(share => share.reach))
@@ -52,6 +64,8 @@ fn joint(spans: [Span]) -> Span {
 
 // Returns the sites in order.
 fn find_sites(requests: [Request]) -> List<Site> {
+  claim every site in result { is_from(site, requests) }
+
   var members = List<Member>()
   for row, request in requests {
     for index, change in request.changes { members.push(Member { row, index, zone: zone(change) }) }
@@ -60,6 +74,8 @@ fn find_sites(requests: [Request]) -> List<Site> {
   members.sort_by(member => member.zone.start)
   var sites = List<Site>(), first = 0, end = 0
   for at, member in members {
+    invariant every site in sites { is_from(site, requests) }
+
     end = max(end, member.zone.end)
     if at + 1 == members.size or members[at + 1].zone.start >= end {
       sites.push(site_of(members[first..at + 1], requests))
@@ -71,6 +87,15 @@ fn find_sites(requests: [Request]) -> List<Site> {
 }
 
 fn Site.is_agreed(self, text: [Char]) -> Bool {
+  // It makes no difference to the text which of the agreeing rows is followed.
+  claim if result {
+    every one in @shares {
+      every other in @shares {
+        applied(text, @reach, one.changes) == applied(text, @reach, other.changes)
+      }
+    }
+  }
+
   // In a long repetition, deleting the first word reads the same as deleting the last. Those aren't
   // one edit, though a third row may overlap both.
   latest_start = @shares.map(share => share.reach.start).max() else return true
@@ -91,6 +116,14 @@ fn shifted_stretch(changes: [Edit]) -> Span? {
 }
 
 fn find_contested(text: [Char], requests: [Request], sites: [Site]) -> List<Bool> {
+  proved require every site in sites { is_from(site, requests) }
+
+  // Every row at a site where the rows disagree is contested.
+  claim result.size == requests.size
+  claim every site in sites {
+    site.is_agreed(text) or every share in site.shares { result[share.row] }
+  }
+
   var is_contested = List.filled(requests.size, false)
   for site in sites {
     if site.is_agreed(text) { continue }
@@ -111,6 +144,15 @@ fn find_contested(text: [Char], requests: [Request], sites: [Site]) -> List<Bool
 }
 
 pub fn reconcile(text: [Char], requests: [Request]) -> Verdict {
+  // Nothing is accepted that wasn't asked for, by a row that's neither contested nor held.
+  claim every change in result.accepted {
+    any row in 0..requests.size {
+      requests[row].changes.has(change)
+        and not result.is_contested[row]
+        and not requests[row].is_held
+    }
+  }
+
   sites = find_sites(requests)
   is_contested = find_contested(text, requests, sites)
   var accepted = List<Edit>(), unmade = List.filled(requests.size, List<Edit>())

@@ -66,6 +66,9 @@ fn splices_for(source: Reading, change: Edit) -> List<Splice> {
 // Returns the source with these edits, which are in order. Returns none if what was typed would be
 // read as a marker, or as part of one.
 pub fn rewrite(source: Reading, changes: [Edit], forms: [markers.Form]) -> Reading? {
+  // This is checked on every call, by reading the new text afresh.
+  claim if result is some(made) { made.marker_texts() == source.marker_texts() }
+
   splices = changes.flat_map(change => splices_for(source, change))
   text = splice.apply(source.source, splices).into_text() else panic("splices are whole characters")
   made = Reading(text, forms)
