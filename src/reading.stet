@@ -50,6 +50,7 @@ pub fn Reading.new(take source: Text, forms: [markers.Form]) -> Reading {
   while at < source.size {
     next_marker = hidden.get(passed)?.start else source.size
     if at == next_marker {
+      line_starts.grow_by(source[at..hidden[passed].end].count("\n"), chars.size)
       at = hidden[passed].end
       passed += 1
       continue

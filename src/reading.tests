@@ -16,6 +16,7 @@ test "a typed line break is written as the source writes its own" {
 test "lines are counted from 1" {
   reading = Reading("a\n<lb/>b\r\nc", markers.tei)
   expect [0, 1, 2, 4].map(at => reading.line_at(at)) == [1, 1, 2, 3]
+  expect Reading("a<lb\n/>b", markers.tei).line_at(1) == 2
 }
 
 test "each byte belongs to one character or one marker" (pieces: List<Text>) {
