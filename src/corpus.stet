@@ -9,20 +9,26 @@ import ./sheet
 const sheets = ".concord/sheets"
 
 // Holds the folder's lock, so that commands take turns.
-pub type Corpus { folder: io.Folder, lock: io.Lock }
+pub type Corpus {
+  folder: io.Folder,
+  lock: io.Lock,
+  pub readonly is_restored: Bool,  // false if opening it left part of a commit in place
+}
 
 // First rolls back any commit that was interrupted, so that no command sees half of one.
 pub fn Corpus.open(path: Path) -> Corpus {
   folder = io.Folder.open_to_edit(path)
   lock = folder.lock()
-  recover(folder)
-  Corpus { folder, lock }
+  is_restored = recover(folder)
+  Corpus { folder, lock, is_restored }
 }
 
-fn recover(folder: io.Folder) {
-  :rolled_back(stranded) = journal.recover(folder) else return
+// Returns false if a file couldn't be restored.
+fn recover(folder: io.Folder) -> Bool {
+  :rolled_back(stranded) = journal.recover(folder) else return true
   warn("rolled back a commit that didn't finish")
   warn_of(folder, stranded)
+  stranded.is_empty()
 }
 
 fn warn_of(folder: io.Folder, stranded: [journal.Stranded]) {
@@ -107,7 +113,7 @@ pub fn Corpus.recall(self, id: sheet.Id) -> Origin {
 // Returns the commit's number.
 pub fn Corpus.commit(self, changes: [journal.Change]) -> Int {
   journal.commit(@folder, changes) catch failure {
-    recover(@folder) catch e { warn("couldn't roll back: {e}. Run `concord recover`") }
+    _ = recover(@folder) catch e { warn("couldn't roll back: {e}. Run `concord recover`") }
     fail failure
   }
 }

@@ -136,9 +136,10 @@ fn run(command: Command) -> Outcome {
     :gather(folder, patterns, options) => run_gather(folder.path(), patterns, options)
     :apply(folder, file, options) => run_apply(folder.path(), file.path(), options)
     :undo(folder, number) => run_undo(folder.path(), number)
-    :recover(folder) => {
-      _recovered = Corpus.open(folder.path())
+    :recover(folder) => if Corpus.open(folder.path()).is_restored {
       :done
+    } else {
+      :needs_attention
     }
   }
 }

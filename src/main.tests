@@ -339,6 +339,26 @@ test "an editor that saves at any moment of an apply loses nothing" with scenari
   })
 }
 
+test "recover says which text it couldn't restore" with scenarios {
+  with_edited_sheet(() => {
+    expect run_command("apply sagas sheet").exit_code == 0
+
+    // This is how a crash just before the commit's last step leaves it.
+    for name in ["0", "1", "manifest"] {
+      saved = scenarios.read_file_bytes("sagas/.concord/commit-1/{name}") else panic("it's missing")
+      write_file("sagas/.concord/pending/{name}", saved)
+    }
+
+    write_file("sagas/egla", "later work")
+    result = run_command("recover sagas")
+    expect result.exit_code == 1
+    expect result.stderr.contains("Its other version is sagas/.concord/rescued-1/0")
+    expect sagas() == ("later work", njala)
+    expect contents("sagas/.concord/rescued-1/0") == egla
+    expect run_command("recover sagas") == CommandResult {}
+  })
+}
+
 // What a row does to one word.
 table Opinion | ending: Str {
   keep        | ""
