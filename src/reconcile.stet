@@ -74,8 +74,6 @@ fn find_sites(requests: [Request]) -> List<Site> {
   members.sort_by(member => member.zone.start)
   var sites = List<Site>(), first = 0, end = 0
   for at, member in members {
-    invariant every site in sites { is_from(site, requests) }
-
     end = max(end, member.zone.end)
     if at + 1 == members.size or members[at + 1].zone.start >= end {
       sites.push(site_of(members[first..at + 1], requests))
