@@ -3,6 +3,8 @@
 ## Open questions
 - **What does a line marker look like?** SPEC.md doesn't say. By default it's one of TEI's empty
   elements `<lb/>`, `<cb/>` and `<pb/>`, with any attributes. `--marker` names other forms.
+- **Is a word that's divided over two lines of the file one word?** Taken as no: `kon<lb/>ungr` is
+  found as konungr, but not if a hyphen or a line break comes between the halves too.
 - **Does "recoverable" mean after a crash, or after a change of mind?** Both are provided.
 - **Does a row that leaves a word alone contradict a row that changes it?** Taken as no, or every
   edit would have to be repeated in each excerpt that shows it.
@@ -16,3 +18,44 @@
 4. Every byte outside my accepted edits stays as it was, and so does every line marker.
 5. My accepted edits reach all of their texts or none, even if the machine dies halfway.
 6. What somebody else wrote in a text after I gathered my sheet is never lost.
+
+## Other rules
+
+### Gathering
+- The texts are the regular UTF-8 files anywhere below the corpus. Links and other files are skipped
+  with a warning. Hidden names and sheets are skipped silently. A file that can't be read is a failure.
+- A word is a run of letters, digits, accents, private-use characters and ⁊. A marker doesn't end a
+  word. A hyphen, an apostrophe or a line break does.
+- An accented letter matches whether it's stored as one character or two, and never matches the bare
+  letter.
+- A marker can't contain its own first character, so an opening that's never closed hides nothing.
+- A tab shows as ␉, other control characters likewise, and a text's own │ ▸ ◂ as ┆ ▹ ◃. Typing one of
+  those writes what it stands for. A typed ↵ is CR LF in a file that has any, and otherwise LF.
+- A sheet never replaces a file that has other contents.
+- Only the user who gathered a sheet can apply it, since its record is private.
+
+### Applying
+- A line that isn't a whole row, a comment or blank makes the whole sheet be refused. So does a row
+  whose number was changed.
+- A row whose excerpt is blank counts as deleted. To delete all of an excerpt's words, leave `▸◂`.
+- Spaces at the ends of an excerpt, and the column with the file's name, are ignored.
+- A row is applied whole or not at all.
+- Two different edits to one word contradict each other, even if they change different letters. So do
+  two that touch, unless one of them only replaces a word by a word.
+- If a row drops words in one place and adds words in another, it's contradicted by any edit in
+  between that it doesn't make too.
+- Markers can't be added or removed from a sheet. Those in a deleted word stay. A row that types one
+  comes back, and if edits form one between them, so do all of that text's edited rows.
+- If a text has changed since it was gathered, a row is still applied if its own excerpt is intact.
+  Otherwise it comes back showing the current text, with what was typed as a comment.
+- Applying a sheet again doesn't repeat its edits, and doesn't replace its conflicts sheet.
+- The rows of a file that's missing, read-only or open for writing come back.
+
+### Committing
+- A changed file is a new file with the old one's permissions. Its other hard links keep the old text.
+- The corpus has to be on one file system.
+- If a file changes during a commit, the whole commit is rolled back.
+- After a crash, other programs may see some texts old and some new until the next command runs. On
+  a disk such as NFS, one text may be missing until then.
+- If a text is edited between a crash and its recovery, that version stays. The version from before
+  the commit is kept in `.concord/rescued-N/`, and a warning names it.
