@@ -37,6 +37,23 @@ test "a file that has changed stops the whole commit" {
   expect state() == "old a, their b"
 }
 
+test "a file that's open for writing stops the whole commit, and gets what's written later" {
+  writer = io.open_to_write("texts/sub/b")
+  expect commit(texts(), changes) fails io.Error { reason: :busy, .. }
+  expect recover(texts()) == :rolled_back([])
+  writer.add(" and theirs")
+  expect state() == "old a, old b and theirs"
+}
+
+test "a file that's open for writing stops the whole undo, and gets what's written later" {
+  expect commit(texts(), changes) == 1
+  writer = io.open_to_write("texts/sub/b")
+  expect reopen(texts(), 1) fails io.Error { reason: :busy, .. }
+  expect recover(texts()) == :not_needed
+  writer.add(" and theirs")
+  expect state() == "new a, new b and theirs"
+}
+
 test "a file that's edited after a crash is left alone, and its old version is kept" {
   commit_half()
   io.save("texts/a", "their a")

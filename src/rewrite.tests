@@ -42,6 +42,12 @@ test "an edit can't make or spoil a marker" {
   expect rewritten("a <lb<pb/>/>", "A <lb/>", markers.tei) == "A <lb<pb/>/>"
 }
 
+test "an edit is refused if the text wouldn't read as it was typed" {
+  // A CR that meets an LF would be read as part of the line break. The markers are the same.
+  expect rewritten("a\nb", "a\r\nb") is none
+  expect rewritten("a\rx\nb", "a\r\nb") is none
+}
+
 // Puts a marker before some of the characters.
 fn marked(text: Str, positions: [u8]) -> Text {
   var made = ""

@@ -18,6 +18,7 @@ expect_text() {
   grep -qF -- "$2" "$1" || { echo "expected '$2' in $1, but got: $(cat "$1")"; exit 1; }
 }
 
+umask 022
 mkdir sagas
 odd_name=$(printf 'sagas/odd\377\nname')
 printf 'Haraldr kon<lb n="2"/>ungr ok Eiríkr konungr.\n' > sagas/egla
@@ -46,6 +47,9 @@ expect_text sagas/egla 'Haraldr kon<lb n="2"/>ungur ok Eiríkr konungur.'
 expect_text "$odd_name" konungur
 [ "$(stat -c %a sagas/egla)" = 640 ]
 for file in outside sagas/locked sagas/open; do expect_text "$file" konungr; done
+
+# The records of both sheets hold whole texts, so only their owner may read them.
+[ "$(stat -c %a sagas/.concord/sheets/* | tr '\n' ' ')" = '600 600 ' ]
 
 chmod 644 sagas/locked
 rm sagas/swapped
