@@ -54,7 +54,10 @@
 ### Committing
 - A changed file is a new file with the old one's permissions. Its other hard links keep the old text.
 - The corpus has to be on one file system.
-- If a file changes during a commit, the whole commit is rolled back.
+- If a file changes during a commit, or is opened for writing, the whole commit is rolled back.
+- An undo is refused while one of its texts is open for writing. If a rollback or an undo that has
+  begun meets such a text, it stops, and every command fails until the text is closed. The next one
+  then finishes the job.
 - After a crash, other programs may see some texts old and some new until the next command runs. On
   a disk such as NFS, one text may be missing until then.
 - If a text is edited between a crash and its recovery, that version stays. The version from before

@@ -120,10 +120,18 @@ pub fn commit(folder: io.Folder, changes: [Change]) -> Int {
 
 // Returns false if somebody has changed the new version, which is then left where it is.
 fn restore(folder: io.Folder, slot: Str, entry: Entry) -> Bool {
-  if digest_of(folder, slot) != entry.after and digest_of(folder, entry.name) == entry.after {
+  is_installed =
+    digest_of(folder, slot) != entry.after and digest_of(folder, entry.name) == entry.after
+  if is_installed { exchange(folder, slot, entry.name) }
+
+  // The slot is about to be removed, and another program may have opened or saved the new version
+  // at the last instant. If so, that goes back.
+  is_open = folder.is_open_for_writing(slot) == true
+  if is_installed and (is_open or digest_of(folder, slot) != entry.after) {
     exchange(folder, slot, entry.name)
   }
 
+  if is_open { fail folder.error(entry.name, :busy) }
   in_slot = digest_of(folder, slot)
   in_slot == entry.after or in_slot == digest_of(folder, entry.name)
 }

@@ -1,3 +1,4 @@
+import sim
 import system { FakeDisk }
 
 fn disk_with_texts() -> FakeDisk {
@@ -79,4 +80,60 @@ test "a power cut at any point leaves all of a commit or none" {
   Disk.restart(each(0..10))
   expect recover(texts()) is :not_needed | :rolled_back([])
   expect state() == "new a, new b" or (not is_done and state() == "old a, old b")
+}
+
+type Job = commit | undo | recover
+
+// Does a job as a command would, and calls `meddle` before one of its file operations. The test is
+// run for each of those, on a local disk and on one that's like NFS.
+fn interrupt<T>(job: Job, meddle: concurrent fn() -> T fails io.Error) -> T? {
+  Disk.supports_swaps = each(true, false)
+  Disk.supports_new_renames = Disk.supports_swaps
+  if job is :undo { _ = commit(texts(), changes) }
+  if job is :recover { commit_half() }
+  operation = each(1..=250)
+  (_, meddled) = sim.pause_at_file_operation(
+    operation,
+    1m,
+    () => sim.process(() => {
+      if job is :commit {
+        _ = commit(texts(), changes) catch _ { 0 }
+      }
+
+      if job is :undo {
+        reopen(texts(), 1) catch _ {}
+      }
+
+      _ = recover(texts()) catch _ { return 1 }
+      0
+    }),
+    _ => meddle() catch e { panic("{e}") },
+  )
+
+  if operation == 250 { expect meddled is none }  // So no operation was left out.
+  meddled
+}
+
+// It's none at the moment when a disk like NFS has no file of that name.
+fn open_first() -> io.File? {
+  io.open_to_write("texts/a", create: false) catch io.Error { reason: :missing, .. } { none }
+}
+
+fn write_and_close(take writer: io.File) { writer.add(" and theirs") }
+
+test "a program that opens a file at any moment, and writes to it later, loses nothing" {
+  some(some(writer)) = interrupt(each(Job.all), open_first) else return
+  write_and_close(writer)
+  if recover(texts()) is :rolled_back([stranded]) {
+    expect state() == "new a and theirs, old b"
+    expect texts().read_text(stranded.other_version) == "old a"
+  } else {
+    expect state() is "old a and theirs, old b" | "new a and theirs, new b"
+  }
+}
+
+test "a file that's saved at any moment keeps what was saved" {
+  if interrupt(each(Job.all), () => io.save("texts/a", "their a")) is none { return }
+  _ = recover(texts())
+  expect io.read_text("texts/a") == "their a"
 }
