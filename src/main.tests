@@ -4,6 +4,7 @@ import server/scenarios {
   CommandResult, check_all_or_nothing, check_concurrent, read_file, remove_file, run_command,
   write_file,
 }
+import ./model { Saga }
 
 const egla = "<lb n='1'/>Haraldr kon<lb n='2'/>ungr ok Eiríkr\n<lb n='3'/>konungr fóru heim.\n"
 const njala = "Þá mælti Konungr: far vel.\r\n"
@@ -94,6 +95,13 @@ fn edit_row(path: Str, number: Int, change: fn(Str) -> Text) {
 
 fn replace_in_row(path: Str, number: Int, from: Str, to: Str) {
   edit_row(path, number, line => line.replace(from, to))
+}
+
+// Gives a row a new excerpt, or deletes it if that's none.
+fn retype_row(path: Str, number: Int, excerpt: Text?) {
+  edit_row(path, number, line => {
+    if excerpt is some(typed) { "{line.cut_text("│").0}││{typed}│ {number}" } else { "" }
+  })
 }
 
 fn sagas() -> (Text, Text) { (contents("sagas/egla"), contents("sagas/more/njala")) }
@@ -408,13 +416,54 @@ test "apply matches a model of the spec" (model: ModelRows) with scenarios {
         typed.push("konung{opinion_of(model, row, word).ending}")
       }
 
-      edit_row("sheet", row + 1, line => {
-        if model[row] is none { "" } else { "{line.cut_text("│").0}││{typed.join("↵")}│ {row + 1}" }
-      })
+      retype_row("sheet", row + 1, model[row].map(_ => typed.join("↵")))
     }
 
     expect run_command("apply sagas sheet --conflicts again").exit_code == u8(min(contradicted, 1))
     expect contents("sagas/model") == after
     if contradicted > 0 { expect rows("again").size == contradicted }
+  })
+}
+
+type Sagas = List<Saga> where 1 <= it.size <= 3
+
+fn expect_texts(texts: Sagas, wanted: fn(Saga) -> Text) {
+  for index, saga in texts { expect contents("sagas/model/{index}") == wanted(saga) }
+}
+
+test "two rounds of editing match the model, while others change the texts" (
+  texts: Sagas,
+  choice: u8,
+) with scenarios {
+  with_sagas(() => {
+    for index, saga in texts { write_file("sagas/model/{index}", saga.original()) }
+    expect run_command("gather sagas konung -c 3 -o sheet").exit_code == 0
+    var number = 0
+    for index, saga in texts {
+      write_file("sagas/model/{index}", saga.after([]))
+      for row in 0..saga.occurrences.size {
+        number += 1
+        retype_row("sheet", number, saga.typed(row))
+      }
+    }
+
+    returned = texts.sum(saga => saga.returned_rows().size)
+    expect run_command("apply sagas sheet --conflicts again").exit_code == min(returned, 1)
+    expect_texts(texts, saga => saga.after(saga.accepted_rows()))
+    expect run_command("apply sagas sheet").stdout.starts_with("No text was changed.")
+    if returned == 0 { return }
+
+    // The scholar keeps one of each text's conflicts, and deletes the others.
+    expect rows("again").size == returned
+    number = 0
+    for saga in texts {
+      for row in saga.returned_rows() {
+        number += 1
+        if row != saga.chosen_row(choice) { retype_row("again", number, none) }
+      }
+    }
+
+    expect run_command("apply sagas again").exit_code == 0
+    expect_texts(texts, saga => saga.after_choosing(choice))
   })
 }
