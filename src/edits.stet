@@ -14,17 +14,46 @@ pub data Edit {
   is_respelling: Bool,  // It replaces one word by one word.
 }
 
+// Whether each edit ends before the next begins. Two that add text at one point aren't in order, so
+// no edit can be there twice.
+pub spec fn in_order(changes: [Edit]) -> Bool {
+  every j in 0..changes.size {
+    every i in 0..j {
+      changes[i].span.end <= changes[j].span.start and changes[i].span != changes[j].span
+    }
+  }
+}
+
+pub spec fn Edit.is_well_formed(self) -> Bool {
+  @reach.covers(@span) and (not @is_respelling or @span.start < @span.end)
+}
+
 // Tokens that differ, by their positions in the old list and the new.
 data Hunk { before: Span, after: Span }
 
+// Whether a token is kept between each two hunks.
+spec fn are_apart(found: [Hunk]) -> Bool {
+  every j in 0..found.size {
+    every i in 0..j { found[i].before.end < found[j].before.start }
+  }
+}
+
 fn hunks(steps: [align.Step]) -> List<Hunk> {
+  claim are_apart(result)
+
   var found = List<Hunk>(), i = 0, j = 0
-  for run in steps.chunks_by(step => step is :kept) {
-    before = Span { start: i, end: i + run.sum(step => step.old_tokens) }
-    after = Span { start: j, end: j + run.sum(step => step.new_tokens) }
-    if run[0] is not :kept { found.push(Hunk { before, after }) }
-    i = before.end
-    j = after.end
+  for step in steps {
+    invariant are_apart(found) and every hunk in found { hunk.before.end <= i }
+
+    before = Span { start: i, end: i + step.old_tokens }
+    after = Span { start: j, end: j + step.new_tokens }
+    (i, j) = (before.end, after.end)
+    if step is :kept { continue }
+    if edit found.last() is some(last) and last.before.end == before.start {
+      last = Hunk { before: last.before.hull(before), after: last.after.hull(after) }
+    } else {
+      found.push(Hunk { before, after })
+    }
   }
 
   found
@@ -42,34 +71,71 @@ fn slack(tokens: [[Char]], span: Span, surplus: Size) -> (Size, Size) {
 
 fn count_words(tokens: [[Char]]) -> Int { tokens.count(token => words.is_word_char(token[0])) }
 
-// Returns, in order, the edits that make the `excerpt` of `text` read as `wanted`.
+spec fn is_rising(offsets: [Size]) -> Bool {
+  every j in 0..offsets.size {
+    every i in 0..j { offsets[i] < offsets[j] }
+  }
+}
+
+// Returns where each token starts, and then where the last one ends.
+fn offsets_of(tokens: [[Char]], start: Size) -> List<Size> {
+  proved require every token in tokens { token.size > 0 }
+  claim result.size == tokens.size + 1 and is_rising(result)
+  claim every offset in result { start <= offset <= start + tokens.sum(token => token.size) }
+
+  var offsets: List<Size> = [start]
+  for at, token in tokens {
+    invariant offsets.size == at + 1 and is_rising(offsets)
+    invariant offsets[at] == start + tokens[..at].sum(each => each.size)
+    invariant every offset in offsets { start <= offset <= offsets[at] }
+
+    offsets.push(offsets[at] + token.size)
+  }
+
+  offsets
+}
+
+fn edit_for(hunk: Hunk, before: [[Char]], after: [[Char]], offsets: [Size]) -> Edit {
+  proved require offsets.size == before.size + 1 and is_rising(offsets)
+  claim hunk.before.end < offsets.size
+  claim result.span.start == offsets[hunk.before.start]
+  claim result.span.end == offsets[hunk.before.end]
+  claim result.is_well_formed()
+    and offsets.has(result.reach.start)
+    and offsets.has(result.reach.end)
+
+  removed = before[hunk.before.start..hunk.before.end]
+  added = after[hunk.after.start..hunk.after.end]
+  (left, right) = if removed.size >= added.size {
+    slack(before, hunk.before, removed.size - added.size)
+  } else {
+    slack(after, hunk.after, added.size - removed.size)
+  }
+
+  Edit {
+    span: Span { start: offsets[hunk.before.start], end: offsets[hunk.before.end] },
+    text: added.flat_map(token => copy token),
+    reach: Span {
+      start: offsets[max(hunk.before.start - left, 0)],
+      end: offsets[min(hunk.before.end + right, before.size)],
+    },
+    words_gained: count_words(added) - count_words(removed),
+    is_respelling: [removed, added].all(side => side.size == 1 and count_words(side) == 1),
+  }
+}
+
+// Returns the edits that make the `excerpt` of `text` read as `wanted`.
 pub fn between(text: [Char], excerpt: Span, wanted: [Char]) -> List<Edit> {
+  // No edit goes outside the excerpt, and an excerpt that reads as it did has none.
+  claim every change in result { change.is_well_formed() and excerpt.covers(change.reach) }
+  claim if text[excerpt.start..excerpt.end] == wanted { result.is_empty() }
+  claim in_order(result)
+
   if text[excerpt.start..excerpt.end] == wanted { return [] }
   before = words.tokens(text[excerpt.start..excerpt.end])
   after = words.tokens(wanted)
-  var offsets: List<Size> = [excerpt.start]
-  for at, token in before { offsets.push(offsets[at] + token.size) }
-
-  hunks(align.steps(before, after)).map(hunk => {
-    removed = before[hunk.before.start..hunk.before.end]
-    added = after[hunk.after.start..hunk.after.end]
-    (left, right) = if removed.size >= added.size {
-      slack(before, hunk.before, removed.size - added.size)
-    } else {
-      slack(after, hunk.after, added.size - removed.size)
-    }
-
-    Edit {
-      span: Span { start: offsets[hunk.before.start], end: offsets[hunk.before.end] },
-      text: added.flat_map(token => copy token),
-      reach: Span {
-        start: offsets[max(hunk.before.start - left, 0)],
-        end: offsets[min(hunk.before.end + right, before.size)],
-      },
-      words_gained: count_words(added) - count_words(removed),
-      is_respelling: [removed, added].all(side => side.size == 1 and count_words(side) == 1),
-    }
-  })
+  offsets = offsets_of(before, excerpt.start)
+  hunks(align.steps(before, after)).map(hunk => edit_for(hunk, before, after, offsets))
 }
 
 // Returns how a part of `text` reads after edits that lie inside it, in order.

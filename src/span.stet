@@ -7,3 +7,5 @@ pub fn Span.size(self) -> Size { @end - @start }
 pub fn Span.hull(self, other: Span) -> Span {
   Span { start: min(@start, other.start), end: max(@end, other.end) }
 }
+
+pub spec fn Span.covers(self, other: Span) -> Bool { @start <= other.start and other.end <= @end }

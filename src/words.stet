@@ -24,8 +24,13 @@ pub fn is_word_char(found: Char) -> Bool {
 
 // Cuts a text into tokens, each of which is a whole word or one other character.
 pub fn tokens(text: [Char]) -> List<[Char]> {
+  claim every token in result { token.size > 0 }
+  claim result.sum(token => token.size) == text.size
+
   var found = List<[Char]>(), start = 0
   while start < text.size {
+    invariant start <= text.size and found.sum(token => token.size) == start
+
     var end = start + 1
     if is_word_char(text[start]) {
       while end < text.size and is_word_char(text[end]) { end += 1 }
