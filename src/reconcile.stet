@@ -3,15 +3,19 @@
 // Edits that meet form a site. The rows at a site agree if each of them alone would leave the text
 // there reading the same. A row is accepted whole or not at all, since half of a rewording can be
 // worse than none.
-import ./edits { Edit, applied }
+import ./edits { Edit, applied, in_order }
 import ./span { Span }
 
 // What one row asks for. If it `is_held` for some other reason, it can't be accepted, but it can
 // still contradict another.
 pub data Request { changes: List<Edit>, is_held: Bool = false }
 
+pub spec fn Request.is_well_formed(self) -> Bool {
+  in_order(@changes) and every change in @changes { change.is_well_formed() }
+}
+
 pub data Verdict {
-  accepted: List<Edit>,      // in order, and each just once
+  accepted: List<Edit>,
   is_contested: List<Bool>,  // for each row
   unmade: List<List<Edit>>,  // for each row, its edits that aren't among those accepted
 }
@@ -29,28 +33,132 @@ fn zone(change: Edit) -> Span {
   if change.is_respelling { Span { start: start + 1, end } } else { Span { start, end: end + 1 } }
 }
 
+// Whether one edit comes before another, wherever each of them was meant.
+spec fn is_clear_of(first: Edit, second: Edit) -> Bool {
+  first.reach.end < second.reach.start
+    or (first.reach.end == second.reach.start and (first.is_respelling or second.is_respelling))
+}
+
 // An edit, by its row and its position among that row's.
 data Member { row: Size, index: Size, zone: Span }
 
-// Whether each of the site's edits is one that its row asked for.
-spec fn is_from(site: Site, requests: [Request]) -> Bool {
-  every share in site.shares {
-    share.row < requests.size
-      and every change in share.changes { requests[share.row].changes.has(change) }
+spec fn Member.is_in(self, requests: [Request]) -> Bool {
+  @row < requests.size and @index < requests[@row].changes.size
+}
+
+spec fn Member.change(self, requests: [Request]) -> Edit {
+  require @is_in(requests)
+
+  requests[@row].changes[@index]
+}
+
+spec fn Member.stands_for(self, row: Int, change: Edit, requests: [Request]) -> Bool {
+  @is_in(requests) and @row == row and @change(requests) == change
+}
+
+spec fn are_distinct(members: [Member]) -> Bool {
+  every j in 0..members.size {
+    every i in 0..j {
+      members[i].row != members[j].row or members[i].index != members[j].index
+    }
   }
 }
 
+// Whether each of the site's edits is one that its row asked for, and no row has two shares.
+spec fn is_from(site: Site, requests: [Request]) -> Bool {
+  every at, share in site.shares {
+    share.row < requests.size
+      and in_order(share.changes)
+      and every change in share.changes { requests[share.row].changes.has(change) }
+      and every earlier in 0..at { site.shares[earlier].row < share.row }
+  }
+}
+
+spec fn Site.has(self, row: Int, change: Edit) -> Bool {
+  any share in @shares { share.row == row and share.changes.has(change) }
+}
+
+fn share_of(run: [Member], requests: [Request]) -> Share {
+  proved require every request in requests { request.is_well_formed() }
+  proved require every j in 0..run.size {
+    every i in 0..j { run[i].row == run[j].row and run[i].index < run[j].index }
+  }
+
+  claim result.changes.size == run.size > 0 and in_order(result.changes)
+  claim every at, member in run { member.stands_for(result.row, result.changes[at], requests) }
+
+  row = run[0].row
+  request = requests[row]
+  changes = run.map(member => request.changes[member.index])
+  reach = joint(changes.map(change => change.reach))
+  Share { row, changes, reach }
+}
+
+proof fn runs_leave_nobody_out(members: [Member]) {
+  decreases members.size
+  claim every member in members {
+    any run in members.chunks_by(each => each.row) { run.has(member) }
+  }
+
+  runs = members.chunks_by(each => each.row)
+  if members.size > 0 { runs_leave_nobody_out(members[runs[0].size..]) }
+}
+
 fn site_of(members: [Member], requests: [Request]) -> Site {
+  proved require every request in requests { request.is_well_formed() }
+  proved require are_distinct(members)
   claim is_from(result, requests)
+  claim every member in members {
+    member.is_in(requests) and result.has(member.row, member.change(requests))
+  }
+
+  claim every share in result.shares {
+    every change in share.changes {
+      any member in members { member.stands_for(share.row, change, requests) }
+    }
+  }
 
   ordered = members.sorted_by(member => (member.row, member.index))
-  shares = ordered.chunks_by(member => member.row).map(run => {
-    row = run[0].row
-    request = requests[row]
-    changes = run.map(member => request.changes[member.index])
-    reach = joint(changes.map(change => change.reach))
-    Share { row, changes, reach }
-  })
+  prove are_distinct(ordered)
+  prove every j in 0..ordered.size {
+    every i in 0..j {
+      ordered[i].row < ordered[j].row
+        or (ordered[i].row == ordered[j].row and ordered[i].index < ordered[j].index)
+    }
+  }
+
+  runs = ordered.chunks_by(member => member.row)
+  prove every run in runs {
+    every j in 0..run.size {
+      every i in 0..j { run[i].row == run[j].row }
+    }
+  }
+
+  prove every run in runs {
+    every j in 0..run.size {
+      every i in 0..j { run[i].index < run[j].index }
+    }
+  }
+
+  proof runs_leave_nobody_out(ordered)
+  prove every member in members {
+    any run in runs { run.has(member) }
+  }
+
+  prove every run in runs {
+    every member in run { members.has(member) }
+  }
+
+  prove every j in 0..runs.size {
+    every i in 0..j { runs[i][0].row < runs[j][0].row }
+  }
+
+  shares = runs.map(run => share_of(run, requests))
+  prove every at, run in runs {
+    shares[at].changes.size == run.size and every k, member in run {
+      member.stands_for(shares[at].row, shares[at].changes[k], requests)
+    }
+  }
 
   reach = joint(shares.map(share => share.reach))
   Site { shares, reach }
@@ -62,21 +170,119 @@ fn joint(spans: [Span]) -> Span {
   all
 }
 
-// Returns the sites in order.
-fn find_sites(requests: [Request]) -> List<Site> {
-  claim every site in result { is_from(site, requests) }
+spec fn Member.has_zone(self, requests: [Request]) -> Bool {
+  if not @is_in(requests) { return false }
+  change = @change(requests)
+  @zone.start == 2 * change.reach.start + (if change.is_respelling { 1 } else { 0 })
+    and @zone.end == 2 * change.reach.end + (if change.is_respelling { 0 } else { 1 })
+}
+
+spec fn is_listed(members: [Member], row: Int, index: Int) -> Bool {
+  any member in members { member.row == row and member.index == index }
+}
+
+// Returns every row's edits, in the order that their zones start.
+fn members_of(requests: [Request]) -> List<Member> {
+  claim are_distinct(result)
+  claim every member in result { member.has_zone(requests) }
+  claim every row, request in requests {
+    every index in 0..request.changes.size { is_listed(result, row, index) }
+  }
+
+  claim every j in 0..result.size {
+    every i in 0..j { result[i].zone.start <= result[j].zone.start }
+  }
 
   var members = List<Member>()
   for row, request in requests {
-    for index, change in request.changes { members.push(Member { row, index, zone: zone(change) }) }
+    invariant are_distinct(members)
+    invariant every member in members { member.has_zone(requests) and member.row < row }
+    invariant every done in 0..row {
+      every at in 0..requests[done].changes.size { is_listed(members, done, at) }
+    }
+
+    for index, change in request.changes {
+      invariant are_distinct(members)
+      invariant every member in members {
+        member.has_zone(requests)
+          and (member.row < row or (member.row == row and member.index < index))
+      }
+
+      invariant every done in 0..row {
+        every at in 0..requests[done].changes.size { is_listed(members, done, at) }
+      }
+
+      invariant every at in 0..index { is_listed(members, row, at) }
+
+      members.push(Member { row, index, zone: zone(change) })
+    }
   }
 
   members.sort_by(member => member.zone.start)
+  members
+}
+
+spec fn Site.is_clear_of(self, later: Edit) -> Bool {
+  every share in @shares {
+    every change in share.changes { is_clear_of(change, later) }
+  }
+}
+
+// Whether each site's edits are clear of those at every later site.
+spec fn are_apart(sites: [Site]) -> Bool {
+  every j in 0..sites.size {
+    every i in 0..j {
+      every share in sites[j].shares {
+        every change in share.changes { sites[i].is_clear_of(change) }
+      }
+    }
+  }
+}
+
+fn find_sites(requests: [Request]) -> List<Site> {
+  proved require every request in requests { request.is_well_formed() }
+
+  // Every edit is at a site, and any two that meet are at the same one.
+  claim every site in result { is_from(site, requests) }
+  claim every row, request in requests {
+    every change in request.changes {
+      any site in result { site.has(row, change) }
+    }
+  }
+
+  claim are_apart(result)
+
+  members = members_of(requests)
   var sites = List<Site>(), first = 0, end = 0
   for at, member in members {
+    invariant 0 <= first <= at and (at < members.size or first == at)
+    invariant every done in 0..at { members[done].zone.end <= end }
+    invariant every site in sites { is_from(site, requests) }
+    invariant are_apart(sites)
+    invariant every done in 0..first {
+      any site in sites { site.has(members[done].row, members[done].change(requests)) }
+    }
+
+    invariant every site in sites {
+      every left in first..members.size { site.is_clear_of(members[left].change(requests)) }
+    }
+
     end = max(end, member.zone.end)
     if at + 1 == members.size or members[at + 1].zone.start >= end {
-      sites.push(site_of(members[first..at + 1], requests))
+      site = site_of(members[first..at + 1], requests)
+      prove every left in at + 1..members.size { site.is_clear_of(members[left].change(requests)) }
+
+      prove every earlier in sites {
+        every share in site.shares {
+          every change in share.changes { earlier.is_clear_of(change) }
+        }
+      }
+
+      prove every done in first..at + 1 {
+        site.has(members[done].row, members[done].change(requests))
+      }
+
+      sites.push(site)
       first = at + 1
     }
   }
@@ -141,7 +347,24 @@ fn find_contested(text: [Char], requests: [Request], sites: [Site]) -> List<Bool
   is_contested
 }
 
+// Whether any two of these edits that meet were both asked for by one row.
+spec fn is_one_row_at_a_time(changes: [Edit], requests: [Request]) -> Bool {
+  every j in 0..changes.size {
+    every i in 0..j {
+      is_clear_of(changes[i], changes[j]) or any request in requests {
+        request.changes.has(changes[i]) and request.changes.has(changes[j])
+      }
+    }
+  }
+}
+
 pub fn reconcile(text: [Char], requests: [Request]) -> Verdict {
+  proved require every request in requests { request.is_well_formed() }
+
+  // No edit is accepted twice. Where two rows' edits meet, only one of those rows is followed.
+  claim in_order(result.accepted)
+  claim is_one_row_at_a_time(result.accepted, requests)
+
   // Nothing is accepted that wasn't asked for, by a row that's neither contested nor held.
   claim every change in result.accepted {
     any row in 0..requests.size {
@@ -154,7 +377,23 @@ pub fn reconcile(text: [Char], requests: [Request]) -> Verdict {
   sites = find_sites(requests)
   is_contested = find_contested(text, requests, sites)
   var accepted = List<Edit>(), unmade = List.filled(requests.size, List<Edit>())
-  for site in sites {
+  for at, site in sites {
+    invariant in_order(accepted) and is_one_row_at_a_time(accepted, requests)
+    invariant every change in accepted { change.is_well_formed() }
+    invariant every change in accepted {
+      every later in at..sites.size {
+        every share in sites[later].shares {
+          every next in share.changes { is_clear_of(change, next) }
+        }
+      }
+    }
+
+    invariant every change in accepted {
+      any row in 0..requests.size {
+        requests[row].changes.has(change) and not is_contested[row] and not requests[row].is_held
+      }
+    }
+
     chosen = site.shares.first_where(share => {
       not is_contested[share.row] and not requests[share.row].is_held
     })
