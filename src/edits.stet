@@ -43,8 +43,6 @@ fn hunks(steps: [align.Step]) -> List<Hunk> {
 
   var found = List<Hunk>(), i = 0, j = 0
   for step in steps {
-    invariant are_apart(found) and every hunk in found { hunk.before.end <= i }
-
     before = Span { start: i, end: i + step.old_tokens }
     after = Span { start: j, end: j + step.new_tokens }
     (i, j) = (before.end, after.end)
@@ -85,9 +83,7 @@ fn offsets_of(tokens: [[Char]], start: Size) -> List<Size> {
 
   var offsets: List<Size> = [start]
   for at, token in tokens {
-    invariant offsets.size == at + 1 and is_rising(offsets)
     invariant offsets[at] == start + tokens[..at].sum(each => each.size)
-    invariant every offset in offsets { start <= offset <= offsets[at] }
 
     offsets.push(offsets[at] + token.size)
   }

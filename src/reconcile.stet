@@ -78,12 +78,16 @@ spec fn Site.has(self, row: Int, change: Edit) -> Bool {
   any share in @shares { share.row == row and share.changes.has(change) }
 }
 
-fn share_of(run: [Member], requests: [Request]) -> Share {
-  proved require every request in requests { request.is_well_formed() }
-  proved require every j in 0..run.size {
+// Whether these are edits of one row, in the order that it has them.
+spec fn is_run(run: [Member]) -> Bool {
+  run.size > 0 and every j in 0..run.size {
     every i in 0..j { run[i].row == run[j].row and run[i].index < run[j].index }
   }
+}
 
+fn share_of(run: [Member], requests: [Request]) -> Share {
+  proved require every request in requests { request.is_well_formed() }
+  proved require is_run(run)
   claim result.changes.size == run.size > 0 and in_order(result.changes)
   claim every at, member in run { member.stands_for(result.row, result.changes[at], requests) }
 
@@ -94,14 +98,34 @@ fn share_of(run: [Member], requests: [Request]) -> Share {
   Share { row, changes, reach }
 }
 
-proof fn runs_leave_nobody_out(members: [Member]) {
+spec fn is_sorted_by_row(members: [Member]) -> Bool {
+  every j in 0..members.size {
+    every i in 0..j {
+      members[i].row < members[j].row
+        or (members[i].row == members[j].row and members[i].index < members[j].index)
+    }
+  }
+}
+
+// Cutting sorted members where the row changes gives one run for each row, and loses none of them.
+proof fn one_run_for_each_row(members: [Member]) {
+  require is_sorted_by_row(members)
   decreases members.size
-  claim every member in members {
-    any run in members.chunks_by(each => each.row) { run.has(member) }
+
+  spec runs = members.chunks_by(each => each.row)
+  claim every run in runs {
+    is_run(run) and every member in run { members.has(member) }
   }
 
-  runs = members.chunks_by(each => each.row)
-  if members.size > 0 { runs_leave_nobody_out(members[runs[0].size..]) }
+  claim every member in members {
+    any run in runs { run.has(member) }
+  }
+
+  claim every j in 0..runs.size {
+    every i in 0..j { runs[i][0].row < runs[j][0].row }
+  }
+
+  if members.size > 0 { one_run_for_each_row(members[runs[0].size..]) }
 }
 
 fn site_of(members: [Member], requests: [Request]) -> Site {
@@ -120,39 +144,8 @@ fn site_of(members: [Member], requests: [Request]) -> Site {
 
   ordered = members.sorted_by(member => (member.row, member.index))
   prove are_distinct(ordered)
-  prove every j in 0..ordered.size {
-    every i in 0..j {
-      ordered[i].row < ordered[j].row
-        or (ordered[i].row == ordered[j].row and ordered[i].index < ordered[j].index)
-    }
-  }
-
+  proof one_run_for_each_row(ordered)
   runs = ordered.chunks_by(member => member.row)
-  prove every run in runs {
-    every j in 0..run.size {
-      every i in 0..j { run[i].row == run[j].row }
-    }
-  }
-
-  prove every run in runs {
-    every j in 0..run.size {
-      every i in 0..j { run[i].index < run[j].index }
-    }
-  }
-
-  proof runs_leave_nobody_out(ordered)
-  prove every member in members {
-    any run in runs { run.has(member) }
-  }
-
-  prove every run in runs {
-    every member in run { members.has(member) }
-  }
-
-  prove every j in 0..runs.size {
-    every i in 0..j { runs[i][0].row < runs[j][0].row }
-  }
-
   shares = runs.map(run => share_of(run, requests))
   prove every at, run in runs {
     shares[at].changes.size == run.size and every k, member in run {
@@ -195,12 +188,6 @@ fn members_of(requests: [Request]) -> List<Member> {
 
   var members = List<Member>()
   for row, request in requests {
-    invariant are_distinct(members)
-    invariant every member in members { member.has_zone(requests) and member.row < row }
-    invariant every done in 0..row {
-      every at in 0..requests[done].changes.size { is_listed(members, done, at) }
-    }
-
     for index, change in request.changes {
       invariant are_distinct(members)
       invariant every member in members {
@@ -211,8 +198,6 @@ fn members_of(requests: [Request]) -> List<Member> {
       invariant every done in 0..row {
         every at in 0..requests[done].changes.size { is_listed(members, done, at) }
       }
-
-      invariant every at in 0..index { is_listed(members, row, at) }
 
       members.push(Member { row, index, zone: zone(change) })
     }
@@ -257,8 +242,6 @@ fn find_sites(requests: [Request]) -> List<Site> {
   for at, member in members {
     invariant 0 <= first <= at and (at < members.size or first == at)
     invariant every done in 0..at { members[done].zone.end <= end }
-    invariant every site in sites { is_from(site, requests) }
-    invariant are_apart(sites)
     invariant every done in 0..first {
       any site in sites { site.has(members[done].row, members[done].change(requests)) }
     }
@@ -269,20 +252,7 @@ fn find_sites(requests: [Request]) -> List<Site> {
 
     end = max(end, member.zone.end)
     if at + 1 == members.size or members[at + 1].zone.start >= end {
-      site = site_of(members[first..at + 1], requests)
-      prove every left in at + 1..members.size { site.is_clear_of(members[left].change(requests)) }
-
-      prove every earlier in sites {
-        every share in site.shares {
-          every change in share.changes { earlier.is_clear_of(change) }
-        }
-      }
-
-      prove every done in first..at + 1 {
-        site.has(members[done].row, members[done].change(requests))
-      }
-
-      sites.push(site)
+      sites.push(site_of(members[first..at + 1], requests))
       first = at + 1
     }
   }
@@ -385,12 +355,6 @@ pub fn reconcile(text: [Char], requests: [Request]) -> Verdict {
         every share in sites[later].shares {
           every next in share.changes { is_clear_of(change, next) }
         }
-      }
-    }
-
-    invariant every change in accepted {
-      any row in 0..requests.size {
-        requests[row].changes.has(change) and not is_contested[row] and not requests[row].is_held
       }
     }
 

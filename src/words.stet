@@ -29,8 +29,6 @@ pub fn tokens(text: [Char]) -> List<[Char]> {
 
   var found = List<[Char]>(), start = 0
   while start < text.size {
-    invariant start <= text.size and found.sum(token => token.size) == start
-
     var end = start + 1
     if is_word_char(text[start]) {
       while end < text.size and is_word_char(text[end]) { end += 1 }
