@@ -1,8 +1,9 @@
 // Decides what becomes of the edited rows of one source.
 import ./edits { Edit, Patch }
 import ./markers
+import ./overlaps { Request }
 import ./reading { Reading, text_of }
-import ./reconcile { Request }
+import ./reconcile
 import ./rewrite
 import ./span { Span }
 import ./words

@@ -1,282 +1,14 @@
 // Decides among the edits that a sheet's rows make to one text.
 //
-// Edits that meet form a site. The rows at a site agree if each of them alone would leave the text
-// there reading the same. A row is accepted whole or not at all, since half of a rewording can be
-// worse than none.
+// A row is accepted whole or not at all, since half of a rewording can be worse than none.
 import ./edits { Edit, applied, in_order }
+import ./overlaps { Request, Site, find_sites, is_clear_of, is_from, joint }
 import ./span { Span }
-
-// What one row asks for. If it `is_held` for some other reason, it can't be accepted, but it can
-// still contradict another.
-pub data Request { changes: List<Edit>, is_held: Bool = false }
-
-pub spec fn Request.is_well_formed(self) -> Bool {
-  in_order(@changes) and every change in @changes { change.is_well_formed() }
-}
 
 pub data Verdict {
   accepted: List<Edit>,
   is_contested: List<Bool>,  // for each row
   unmade: List<List<Edit>>,  // for each row, its edits that aren't among those accepted
-}
-
-// One row's edits at a site, in order, and their joint reach.
-data Share { row: Size, changes: List<Edit>, reach: Span }
-
-data Site { shares: List<Share>, reach: Span }
-
-// The stretch that an edit needs to itself, in half characters. Most edits need their edges too, or
-// two of them might add text at the same point, or between them run two words together. A respelled
-// word is safe from both.
-fn zone(change: Edit) -> Span {
-  (start, end) = (2 * change.reach.start, 2 * change.reach.end)
-  if change.is_respelling { Span { start: start + 1, end } } else { Span { start, end: end + 1 } }
-}
-
-// Whether one edit comes before another, wherever each of them was meant.
-spec fn is_clear_of(first: Edit, second: Edit) -> Bool {
-  first.reach.end < second.reach.start
-    or (first.reach.end == second.reach.start and (first.is_respelling or second.is_respelling))
-}
-
-// An edit, by its row and its position among that row's.
-data Member { row: Size, index: Size, zone: Span }
-
-spec fn Member.is_in(self, requests: [Request]) -> Bool {
-  @row < requests.size and @index < requests[@row].changes.size
-}
-
-spec fn Member.change(self, requests: [Request]) -> Edit {
-  require @is_in(requests)
-
-  requests[@row].changes[@index]
-}
-
-spec fn Member.stands_for(self, row: Int, change: Edit, requests: [Request]) -> Bool {
-  @is_in(requests) and @row == row and @change(requests) == change
-}
-
-spec fn are_distinct(members: [Member]) -> Bool {
-  every j in 0..members.size {
-    every i in 0..j {
-      members[i].row != members[j].row or members[i].index != members[j].index
-    }
-  }
-}
-
-// Whether each of the site's edits is one that its row asked for, and no row has two shares.
-spec fn is_from(site: Site, requests: [Request]) -> Bool {
-  every at, share in site.shares {
-    share.row < requests.size
-      and in_order(share.changes)
-      and every change in share.changes { requests[share.row].changes.has(change) }
-      and every earlier in 0..at { site.shares[earlier].row < share.row }
-  }
-}
-
-spec fn Site.has(self, row: Int, change: Edit) -> Bool {
-  any share in @shares { share.row == row and share.changes.has(change) }
-}
-
-// Whether these are edits of one row, in the order that it has them.
-spec fn is_run(run: [Member]) -> Bool {
-  run.size > 0 and every j in 0..run.size {
-    every i in 0..j { run[i].row == run[j].row and run[i].index < run[j].index }
-  }
-}
-
-fn share_of(run: [Member], requests: [Request]) -> Share {
-  proved require every request in requests { request.is_well_formed() }
-  proved require is_run(run)
-  claim result.changes.size == run.size > 0 and in_order(result.changes)
-  claim every at, member in run { member.stands_for(result.row, result.changes[at], requests) }
-
-  row = run[0].row
-  request = requests[row]
-  changes = run.map(member => request.changes[member.index])
-  reach = joint(changes.map(change => change.reach))
-  Share { row, changes, reach }
-}
-
-spec fn is_sorted_by_row(members: [Member]) -> Bool {
-  every j in 0..members.size {
-    every i in 0..j {
-      members[i].row < members[j].row
-        or (members[i].row == members[j].row and members[i].index < members[j].index)
-    }
-  }
-}
-
-// Cutting sorted members where the row changes gives one run for each row, and loses none of them.
-proof fn one_run_for_each_row(members: [Member]) {
-  require is_sorted_by_row(members)
-  decreases members.size
-
-  spec runs = members.chunks_by(each => each.row)
-  claim every run in runs {
-    is_run(run) and every member in run { members.has(member) }
-  }
-
-  claim every member in members {
-    any run in runs { run.has(member) }
-  }
-
-  claim every j in 0..runs.size {
-    every i in 0..j { runs[i][0].row < runs[j][0].row }
-  }
-
-  if members.size > 0 { one_run_for_each_row(members[runs[0].size..]) }
-}
-
-fn site_of(members: [Member], requests: [Request]) -> Site {
-  proved require every request in requests { request.is_well_formed() }
-  proved require are_distinct(members)
-  claim is_from(result, requests)
-  claim every member in members {
-    member.is_in(requests) and result.has(member.row, member.change(requests))
-  }
-
-  claim every share in result.shares {
-    every change in share.changes {
-      any member in members { member.stands_for(share.row, change, requests) }
-    }
-  }
-
-  ordered = members.sorted_by(member => (member.row, member.index))
-  prove are_distinct(ordered)
-  proof one_run_for_each_row(ordered)
-  runs = ordered.chunks_by(member => member.row)
-  shares = runs.map(run => share_of(run, requests))
-  prove every at, run in runs {
-    shares[at].changes.size == run.size and every k, member in run {
-      member.stands_for(shares[at].row, shares[at].changes[k], requests)
-    }
-  }
-
-  reach = joint(shares.map(share => share.reach))
-  Site { shares, reach }
-}
-
-fn joint(spans: [Span]) -> Span {
-  var all = spans[0]
-  for each in spans { all = all.hull(each) }
-  all
-}
-
-spec fn Member.has_zone(self, requests: [Request]) -> Bool {
-  if not @is_in(requests) { return false }
-  change = @change(requests)
-  @zone.start == 2 * change.reach.start + (if change.is_respelling { 1 } else { 0 })
-    and @zone.end == 2 * change.reach.end + (if change.is_respelling { 0 } else { 1 })
-}
-
-spec fn is_listed(members: [Member], row: Int, index: Int) -> Bool {
-  any member in members { member.row == row and member.index == index }
-}
-
-// Returns every row's edits, in the order that their zones start.
-fn members_of(requests: [Request]) -> List<Member> {
-  claim are_distinct(result)
-  claim every member in result { member.has_zone(requests) }
-  claim every row, request in requests {
-    every index in 0..request.changes.size { is_listed(result, row, index) }
-  }
-
-  claim every j in 0..result.size {
-    every i in 0..j { result[i].zone.start <= result[j].zone.start }
-  }
-
-  var members = List<Member>()
-  for row, request in requests {
-    for index, change in request.changes {
-      invariant are_distinct(members)
-      invariant every member in members {
-        member.has_zone(requests)
-          and (member.row < row or (member.row == row and member.index < index))
-      }
-
-      invariant every done in 0..row {
-        every at in 0..requests[done].changes.size { is_listed(members, done, at) }
-      }
-
-      members.push(Member { row, index, zone: zone(change) })
-    }
-  }
-
-  members.sort_by(member => member.zone.start)
-  members
-}
-
-spec fn Site.is_clear_of(self, later: Edit) -> Bool {
-  every share in @shares {
-    every change in share.changes { is_clear_of(change, later) }
-  }
-}
-
-// Whether each site's edits are clear of those at every later site.
-spec fn are_apart(sites: [Site]) -> Bool {
-  every j in 0..sites.size {
-    every i in 0..j {
-      every share in sites[j].shares {
-        every change in share.changes { sites[i].is_clear_of(change) }
-      }
-    }
-  }
-}
-
-fn find_sites(requests: [Request]) -> List<Site> {
-  proved require every request in requests { request.is_well_formed() }
-
-  // Every edit is at a site, and any two that meet are at the same one.
-  claim every site in result { is_from(site, requests) }
-  claim every row, request in requests {
-    every change in request.changes {
-      any site in result { site.has(row, change) }
-    }
-  }
-
-  claim are_apart(result)
-
-  members = members_of(requests)
-  var sites = List<Site>(), first = 0, end = 0
-  for at, member in members {
-    invariant 0 <= first <= at and (at < members.size or first == at)
-    invariant every done in 0..at { members[done].zone.end <= end }
-    invariant every done in 0..first {
-      any site in sites { site.has(members[done].row, members[done].change(requests)) }
-    }
-
-    invariant every site in sites {
-      every left in first..members.size { site.is_clear_of(members[left].change(requests)) }
-    }
-
-    end = max(end, member.zone.end)
-    if at + 1 == members.size or members[at + 1].zone.start >= end {
-      sites.push(site_of(members[first..at + 1], requests))
-      first = at + 1
-    }
-  }
-
-  sites
-}
-
-fn Site.is_agreed(self, text: [Char]) -> Bool {
-  // It makes no difference to the text which of the agreeing rows is followed.
-  claim if result {
-    every one in @shares {
-      every other in @shares {
-        applied(text, @reach, one.changes) == applied(text, @reach, other.changes)
-      }
-    }
-  }
-
-  // In a long repetition, deleting the first word reads the same as deleting the last. Those aren't
-  // one edit, though a third row may overlap both.
-  latest_start = @shares.map(share => share.reach.start).max() else return true
-  if @shares.any(share => share.reach.end < latest_start) { return false }
-
-  first = applied(text, @reach, @shares[0].changes)
-  @shares.all(share => applied(text, @reach, share.changes) == first)
 }
 
 // If a row drops words in one place and adds some in another, the words between have moved, or else
