@@ -134,10 +134,28 @@ pub fn between(text: [Char], excerpt: Span, wanted: [Char]) -> List<Edit> {
   hunks(align.steps(before, after)).map(hunk => edit_for(hunk, before, after, offsets))
 }
 
+spec fn part_of(text: [Char], start: Int, end: Int) -> [Char] {
+  if 0 <= start <= end <= text.size { text[start..end] } else { [] }
+}
+
+// The text from `start` to `end`, with each edit's characters in place of those in its span.
+pub spec fn edited(text: [Char], start: Int, end: Int, changes: [Edit]) -> [Char] {
+  last = changes.last() else return part_of(text, start, end)
+  edited(text, start, last.span.start, changes[..changes.size - 1])
+    + last.text
+    + part_of(text, last.span.end, end)
+}
+
 // Returns how a part of `text` reads after edits that lie inside it, in order.
 pub fn applied(text: [Char], part: Span, changes: [Edit]) -> List<Char> {
+  claim result == edited(text, part.start, part.end, changes)
+
   var made = List<Char>(), at = part.start
-  for change in changes {
+  for done, change in changes {
+    invariant every end in at..=text.size {
+      made + text[at..end] == edited(text, part.start, end, changes[..done])
+    }
+
     made.extend(text[at..change.span.start])
     made.extend(change.text)
     at = change.span.end

@@ -2,7 +2,7 @@
 //
 // Edits that meet form a site. The rows at a site agree if each of them alone would leave the text
 // there reading the same.
-import ./edits { Edit, applied, in_order }
+import ./edits { Edit, applied, edited, in_order }
 import ./span { Span }
 
 // What one row asks for. If it `is_held` for some other reason, it can't be accepted, but it can
@@ -59,8 +59,9 @@ spec fn are_distinct(members: [Member]) -> Bool {
 
 // Whether each of the site's edits is one that its row asked for, and no row has two shares.
 pub spec fn is_from(site: Site, requests: [Request]) -> Bool {
-  every at, share in site.shares {
+  site.shares.size > 0 and every at, share in site.shares {
     share.row < requests.size
+      and share.changes.size > 0
       and in_order(share.changes)
       and every change in share.changes { requests[share.row].changes.has(change) }
       and every earlier in 0..at { site.shares[earlier].row < share.row }
@@ -69,6 +70,10 @@ pub spec fn is_from(site: Site, requests: [Request]) -> Bool {
 
 pub spec fn Site.has(self, row: Int, change: Edit) -> Bool {
   any share in @shares { share.row == row and share.changes.has(change) }
+}
+
+pub spec fn Site.has_row(self, row: Int) -> Bool {
+  any share in @shares { share.row == row }
 }
 
 // Whether these are edits of one row, in the order that it has them.
@@ -83,6 +88,8 @@ fn share_of(run: [Member], requests: [Request]) -> Share {
   proved require is_run(run)
   claim result.changes.size == run.size > 0 and in_order(result.changes)
   claim every at, member in run { member.stands_for(result.row, result.changes[at], requests) }
+  claim any member in run { member.change(requests).reach.start == result.reach.start }
+  claim any member in run { member.change(requests).reach.end == result.reach.end }
 
   row = run[0].row
   request = requests[row]
@@ -135,6 +142,9 @@ fn site_of(members: [Member], requests: [Request]) -> Site {
     }
   }
 
+  claim any member in members { member.change(requests).reach.start == result.reach.start }
+  claim any member in members { member.change(requests).reach.end == result.reach.end }
+
   ordered = members.sorted_by(member => (member.row, member.index))
   prove are_distinct(ordered)
   proof one_run_for_each_row(ordered)
@@ -146,11 +156,23 @@ fn site_of(members: [Member], requests: [Request]) -> Site {
     }
   }
 
+  prove every share in shares {
+    any member in members { member.change(requests).reach.end == share.reach.end }
+  }
+
+  prove every share in shares {
+    any member in members { member.change(requests).reach.start == share.reach.start }
+  }
+
   reach = joint(shares.map(share => share.reach))
   Site { shares, reach }
 }
 
 pub fn joint(spans: [Span]) -> Span {
+  claim every each in spans { result.covers(each) }
+  claim (any each in spans { each.start == result.start })
+    and any each in spans { each.end == result.end }
+
   var all = spans[0]
   for each in spans { all = all.hull(each) }
   all
@@ -217,6 +239,12 @@ spec fn are_apart(sites: [Site]) -> Bool {
   }
 }
 
+pub spec fn are_in_order(sites: [Site]) -> Bool {
+  every j in 0..sites.size {
+    every i in 0..j { sites[i].reach.end <= sites[j].reach.start }
+  }
+}
+
 pub fn find_sites(requests: [Request]) -> List<Site> {
   proved require every request in requests { request.is_well_formed() }
 
@@ -228,7 +256,7 @@ pub fn find_sites(requests: [Request]) -> List<Site> {
     }
   }
 
-  claim are_apart(result)
+  claim are_apart(result) and are_in_order(result)
 
   members = members_of(requests)
   var sites = List<Site>(), first = 0, end = 0
@@ -243,6 +271,13 @@ pub fn find_sites(requests: [Request]) -> List<Site> {
       every left in first..members.size { site.is_clear_of(members[left].change(requests)) }
     }
 
+    invariant are_in_order(sites)
+    invariant every site in sites {
+      every left in first..members.size {
+        site.reach.end <= members[left].change(requests).reach.start
+      }
+    }
+
     end = max(end, member.zone.end)
     if at + 1 == members.size or members[at + 1].zone.start >= end {
       sites.push(site_of(members[first..at + 1], requests))
@@ -253,15 +288,23 @@ pub fn find_sites(requests: [Request]) -> List<Site> {
   sites
 }
 
-pub fn Site.is_agreed(self, text: [Char]) -> Bool {
-  // It makes no difference to the text which of the agreeing rows is followed.
-  claim if result {
-    every one in @shares {
-      every other in @shares {
-        applied(text, @reach, one.changes) == applied(text, @reach, other.changes)
-      }
+// How the site would read if this row were followed.
+pub spec fn Site.reading(self, text: [Char], share: Share) -> [Char] {
+  edited(text, @reach.start, @reach.end, share.changes)
+}
+
+// Whether any two rows may have meant the same place, and it makes no difference to the text which
+// of them is followed.
+pub spec fn Site.agrees(self, text: [Char]) -> Bool {
+  every one in @shares {
+    every other in @shares {
+      one.reach.start <= other.reach.end and @reading(text, one) == @reading(text, other)
     }
   }
+}
+
+pub fn Site.is_agreed(self, text: [Char]) -> Bool {
+  claim result == @agrees(text)
 
   // In a long repetition, deleting the first word reads the same as deleting the last. Those aren't
   // one edit, though a third row may overlap both.

@@ -1,8 +1,8 @@
 // Decides among the edits that a sheet's rows make to one text.
 //
 // A row is accepted whole or not at all, since half of a rewording can be worse than none.
-import ./edits { Edit, applied, in_order }
-import ./overlaps { Request, Site, find_sites, is_clear_of, is_from, joint }
+import ./edits { Edit, in_order }
+import ./overlaps { Request, Site, are_in_order, find_sites, is_clear_of, is_from, joint }
 import ./span { Span }
 
 pub data Verdict {
@@ -21,13 +21,32 @@ fn shifted_stretch(changes: [Edit]) -> Span? {
   joint(changes.filter(change => change.words_gained != 0).map(change => change.span))
 }
 
+// Whether the site is in the row's shifted stretch, and has none of that row's edits.
+spec fn crosses(site: Site, row: Int, requests: [Request]) -> Bool {
+  request = requests.get(row) else return false
+  stretch = shifted_stretch(request.changes) else return false
+  stretch.start < site.reach.end and site.reach.start < stretch.end and not site.has_row(row)
+}
+
 fn find_contested(text: [Char], requests: [Request], sites: [Site]) -> List<Bool> {
-  proved require every site in sites { is_from(site, requests) }
+  proved require are_in_order(sites) and every site in sites { is_from(site, requests) }
 
   // Every row at a site where the rows disagree is contested.
   claim result.size == requests.size
   claim every site in sites {
-    site.is_agreed(text) or every share in site.shares { result[share.row] }
+    site.agrees(text) or every share in site.shares { result[share.row] }
+  }
+
+  // A row is only contested for that, or because an edit lies among words that seem to have moved.
+  claim every row, is_marked in result {
+    if is_marked {
+      any site in sites {
+        crosses(site, row, requests)
+          or (site.has_row(row)
+            and (not site.agrees(text)
+              or any other in 0..requests.size { crosses(site, other, requests) }))
+      }
+    }
   }
 
   var is_contested = List.filled(requests.size, false)
@@ -76,6 +95,31 @@ pub fn reconcile(text: [Char], requests: [Request]) -> Verdict {
     }
   }
 
+  // Any other row has its way at each of its sites: the edits that are accepted there are its own,
+  // or else another row's that give the same text.
+  claim every site in find_sites(requests) {
+    every share in site.shares {
+      result.is_contested[share.row] or requests[share.row].is_held or any followed in site.shares {
+        site.reading(text, followed) == site.reading(text, share)
+          and every change in followed.changes { result.accepted.has(change) }
+      }
+    }
+  }
+
+  // If only one row was edited, nothing stands in its way.
+  claim if requests is [only] and not only.is_held {
+    every change in only.changes { result.accepted.has(change) }
+  }
+
+  // No row wins at a site where another would give a different text.
+  claim every site in find_sites(requests) {
+    every one in site.shares {
+      every other in site.shares {
+        result.is_contested[one.row] or site.reading(text, one) == site.reading(text, other)
+      }
+    }
+  }
+
   sites = find_sites(requests)
   is_contested = find_contested(text, requests, sites)
   var accepted = List<Edit>(), unmade = List.filled(requests.size, List<Edit>())
@@ -88,6 +132,13 @@ pub fn reconcile(text: [Char], requests: [Request]) -> Verdict {
           every next in share.changes { is_clear_of(change, next) }
         }
       }
+    }
+
+    invariant every done in 0..at {
+      (every share in sites[done].shares { is_contested[share.row] or requests[share.row].is_held })
+        or any followed in sites[done].shares {
+          every change in followed.changes { accepted.has(change) }
+        }
     }
 
     chosen = site.shares.first_where(share => {

@@ -19,7 +19,7 @@ fn outcome(source: Str, rows: [Row]) -> (Text, List<Int>) {
     if is_contested { contested.push(row) }
   }
 
-  (text_of(applied(text, edits.all_of(text), verdict.accepted)), contested)
+  (text_of(edits.applied(text, edits.all_of(text), verdict.accepted)), contested)
 }
 
 test "the same edit in overlapping rows is made once" {
