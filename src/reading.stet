@@ -1,6 +1,6 @@
 // A source as the sheet shows it: without its markers, and with nothing that would break a row.
 import ./markers
-import ./span { Span }
+import ./span { Span, are_separate }
 
 pub const line_break: Char = '↵'
 
@@ -42,12 +42,37 @@ pub type Reading {
   line_starts: List<Size>,  // the position in `chars` of each line but the first
   has_crlf: Bool,
 }
+  // Each byte belongs to exactly one character or one marker.
+  claim @places.size == @chars.size
+  claim are_separate(@places, @source.size) and are_separate(@markers, @source.size)
+  claim every place in @places {
+    every marker in @markers { place.avoids(marker) }
+  }
+  claim every at in 0..@source.size { has_byte(@places, at) or has_byte(@markers, at) }
+
+spec fn has_byte(spans: [Span], at: Int) -> Bool {
+  any each in spans { each.start <= at < each.end }
+}
 
 pub fn Reading.new(take source: Text, forms: [markers.Form]) -> Reading {
+  claim result.source == old source and result.markers == markers.find(old source, forms)
+
   hidden = markers.find(source, forms)
   var chars = List<Char>(), places = List<Span>(), line_starts = List<Size>()
   var at = 0, passed = 0, has_crlf = false
   while at < source.size {
+    invariant 0 <= at <= source.size and 0 <= passed <= hidden.size and places.size == chars.size
+    invariant are_separate(places, at)
+    invariant every index, marker in hidden {
+      if index < passed { marker.end <= at } else { at <= marker.start }
+    }
+
+    invariant every place in places {
+      every marker in hidden { place.avoids(marker) }
+    }
+
+    invariant every done in 0..at { has_byte(places, done) or has_byte(hidden, done) }
+
     next_marker = hidden.get(passed)?.start else source.size
     if at == next_marker {
       line_starts.grow_by(source[at..hidden[passed].end].count("\n"), chars.size)

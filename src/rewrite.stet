@@ -1,15 +1,38 @@
 // Makes edits in a source, around its hidden markers.
 import ./align
-import ./edits { Edit }
+import ./edits { Edit, edited }
 import ./markers
 import ./reading { Reading, line_break }
 import ./span { Span }
-import ./splice { Splice }
+import ./splice { Splice, is_spliced }
 import ./words
+
+// Whether these bytes lie between the characters on either side of `span`, and off every marker.
+spec fn stays_inside(source: Reading, bytes: Span, span: Span) -> Bool {
+  (every at, place in source.places {
+    (at >= span.start or place.end <= bytes.start) and (at < span.end or bytes.end <= place.start)
+  }) and every marker in source.markers { bytes.avoids(marker) }
+}
+
+// Whether `made` has all of the source's bytes, in order, but those of the edited characters, and
+// has new bytes only in their places. So each marker is whole, and between the same unedited bytes.
+pub spec fn keeps_the_rest(source: Reading, changes: [Edit], made: [u8]) -> Bool {
+  any splices: List<Splice> {
+    is_spliced(made, source.source, splices) and every each in splices {
+      any change in changes { stays_inside(source, each.span, change.span) }
+    }
+  }
+}
 
 // Returns the byte where text goes that's added before the character at `position`. If there's a
 // marker there, the text goes with the word or the line that it ends, and otherwise after it.
 fn insertion_point(source: Reading, position: Size) -> Size {
+  claim stays_inside(
+    source,
+    Span { start: result, end: result },
+    Span { start: position, end: position },
+  )
+
   next = source.places.get(position)
   if position == 0 { return next?.start else source.source.size }
   previous = source.places[position - 1]
@@ -44,6 +67,8 @@ fn splice_for(source: Reading, span: Span, text: [Char]) -> Splice {
 
 // Returns a splice for each part of the edit that has no marker in it.
 fn splices_for(source: Reading, change: Edit) -> List<Splice> {
+  claim every each in result { stays_inside(source, each.span, change.span) }
+
   places = source.places[change.span.start..change.span.end]
   if places.is_empty() {
     at = insertion_point(source, change.span.start)
@@ -53,6 +78,11 @@ fn splices_for(source: Reading, change: Edit) -> List<Splice> {
   ends = new_ends(source.chars[change.span.start..change.span.end], change.text)
   var found = List<Splice>(), start = places[0].start, written = 0
   for at, place in places {
+    invariant every each in found { stays_inside(source, each.span, change.span) }
+    invariant at == places.size
+      or (start <= places[at].start
+        and stays_inside(source, Span { start, end: places[at].start }, change.span))
+
     next = places.get(at + 1)
     if next?.start == place.end { continue }
     found.push(splice_for(source, Span { start, end: place.end }, change.text[written..ends[at]]))
@@ -66,8 +96,15 @@ fn splices_for(source: Reading, change: Edit) -> List<Splice> {
 // Returns the source with these edits, which are in order. Returns none if what was typed would be
 // read as a marker, or as part of one.
 pub fn rewrite(source: Reading, changes: [Edit], forms: [markers.Form]) -> Reading? {
-  // This is checked on every call, by reading the new text afresh.
+  // Every byte outside the edits stays as it was, and so does every marker.
+  claim if result is some(made) { keeps_the_rest(source, changes, made.source) }
+  claim if result is some(made) and changes.is_empty() { made.source == source.source }
+
+  // These are checked on every call, by reading the new text afresh.
   claim if result is some(made) { made.marker_texts() == source.marker_texts() }
+  claim if result is some(made) {
+    made.chars == edited(source.chars, 0, source.chars.size, changes)
+  }
 
   splices = changes.flat_map(change => splices_for(source, change))
   text = splice.apply(source.source, splices).into_text() else panic("splices are whole characters")

@@ -9,3 +9,12 @@ pub fn Span.hull(self, other: Span) -> Span {
 }
 
 pub spec fn Span.covers(self, other: Span) -> Bool { @start <= other.start and other.end <= @end }
+
+pub spec fn Span.avoids(self, other: Span) -> Bool { @end <= other.start or other.end <= @start }
+
+// Whether the spans are in order, and each has some of the first `size` items to itself.
+pub spec fn are_separate(spans: [Span], size: Int) -> Bool {
+  every j in 0..spans.size {
+    spans[j].start < spans[j].end <= size and every i in 0..j { spans[i].end <= spans[j].start }
+  }
+}

@@ -24,12 +24,18 @@ spec fn has_piece(made: [u8], source: [u8], splices: [Splice], index: Int) -> Bo
     and made[from + shift..end] == source[from..each.span.start] + each.bytes
 }
 
+// Whether every byte outside the splices is kept, in order, and nothing is added but their bytes.
+pub spec fn is_spliced(made: [u8], source: [u8], splices: [Splice]) -> Bool {
+  rest = gap_start(splices, splices.size)
+  made.size == source.size + growth(splices)
+    and (every index in 0..splices.size { has_piece(made, source, splices, index) })
+    and rest <= source.size
+    and made.ends_with(source[rest..])
+}
+
 // The splices have to be in order, and not overlap.
 pub fn apply(source: [u8], splices: [Splice]) -> List<u8> {
-  // Every byte outside the splices is kept, in order, and nothing is added but the splices' bytes.
-  claim result.size == source.size + growth(splices)
-  claim every index in 0..splices.size { has_piece(result, source, splices, index) }
-  claim result.ends_with(source[gap_start(splices, splices.size)..])
+  claim is_spliced(result, source, splices)
 
   // With no edits, nothing changes.
   claim if splices.is_empty() { result == source }
