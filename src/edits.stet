@@ -174,6 +174,8 @@ pub type Patch {
 }
 
 pub fn Patch.new(take changes: List<Edit>) -> Patch {
+  claim result.changes == old changes
+
   var shifts: List<Int> = [0]
   for at, change in changes {
     shifts.push(shifts[at] + change.text.size - change.span.size())

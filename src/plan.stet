@@ -1,10 +1,10 @@
 // Decides what becomes of the edited rows of one source.
-import ./edits { Edit, Patch }
+import ./edits { Edit, Patch, edited, in_order }
 import ./markers
 import ./overlaps { Request }
 import ./reading { Reading, text_of }
 import ./reconcile
-import ./rewrite
+import ./rewrite { keeps_the_rest }
 import ./span { Span }
 import ./words
 
@@ -35,6 +35,15 @@ pub data Plan {
   made: Reading,
   accepted: Patch,
   conflicts: List<Conflict?>,  // for each proposal
+}
+
+// Whether the new text is `source` with the accepted edits, each made once, and nothing else.
+pub spec fn Plan.only_edits(self, source: Reading) -> Bool {
+  changes = @accepted.changes
+  in_order(changes)
+    and @made.chars == edited(source.chars, 0, source.chars.size, changes)
+    and keeps_the_rest(source, changes, @made.source)
+    and (changes.size > 0 or @made.source == source.source)
 }
 
 fn adds_marker(source: Reading, proposal: Proposal, forms: [markers.Form]) -> Bool {
@@ -73,18 +82,59 @@ fn without_outer_spaces(text: [Char], span: Span) -> Span {
   Span { start, end }
 }
 
-pub fn settle(source: Reading, proposals: [Proposal], forms: [markers.Form]) -> Plan {
-  var held = proposals.map(proposal => {
-    proposal.held else if adds_marker(source, proposal, forms) { Reason.makes_marker } else { none }
-  })
+fn hindrance(source: Reading, proposal: Proposal, forms: [markers.Form]) -> Reason? {
+  proposal.held else if adds_marker(source, proposal, forms) { Reason.makes_marker } else { none }
+}
 
-  requests = List.filled_by(proposals.size, row => Request {
+fn requests_for(source: Reading, proposals: [Proposal], held: [Reason?]) -> List<Request> {
+  claim result.size == proposals.size
+  claim every row, request in result {
+    request.is_well_formed()
+      and request.is_held == (held[row] is not none)
+      and every change in request.changes { proposals[row].excerpt.covers(change.span) }
+  }
+
+  List.filled_by(proposals.size, row => Request {
     changes: edits.between(source.chars, proposals[row].excerpt, proposals[row].wanted),
     is_held: held[row] is not none,
   })
+}
 
-  verdict = reconcile.reconcile(source.chars, requests)
+pub fn settle(source: Reading, proposals: [Proposal], forms: [markers.Form]) -> Plan {
+  claim result.only_edits(source)
+
+  // Every edit is inside the excerpt of a row that doesn't come back. A held row does come back.
+  claim result.conflicts.size == proposals.size
+  claim every change in result.accepted.changes {
+    any row, proposal in proposals {
+      result.conflicts[row] is none and proposal.excerpt.covers(change.span)
+    }
+  }
+
+  claim every row, proposal in proposals {
+    proposal.held is none or result.conflicts[row] is not none
+  }
+
+  // The verdict on each row is carried out, unless that can't be written. Then they all come back.
+  spec asked =
+    requests_for(source, proposals, proposals.map(each => hindrance(source, each, forms)))
+  spec decided = reconcile.reconcile(source.chars, asked)
+  claim if rewrite.rewrite(source, decided.accepted, forms) is none {
+    every conflict in result.conflicts { conflict is not none }
+  } else {
+    result.accepted.changes == decided.accepted and every row, conflict in result.conflicts {
+      (conflict is not none) == (decided.is_contested[row] or asked[row].is_held)
+    }
+  }
+
+  var held = proposals.map(each => hindrance(source, each, forms))
+  verdict = reconcile.reconcile(source.chars, requests_for(source, proposals, held))
+  spec hindered = held
   for row, is_contested in verdict.is_contested {
+    invariant held.size == hindered.size and every at, reason in held {
+      (reason is not none) == (hindered[at] is not none or (at < row and verdict.is_contested[at]))
+    }
+
     if is_contested { held[row] = :contested }
   }
 
@@ -102,5 +152,7 @@ pub fn settle(source: Reading, proposals: [Proposal], forms: [markers.Form]) -> 
 }
 
 pub fn hold_all(proposals: [Proposal], reason: Reason) -> List<Proposal> {
+  claim result.size == proposals.size and every each in result { each.held is not none }
+
   proposals.map(proposal => Proposal { ..proposal, held: proposal.held else reason })
 }

@@ -82,6 +82,8 @@ spec fn is_one_row_at_a_time(changes: [Edit], requests: [Request]) -> Bool {
 pub fn reconcile(text: [Char], requests: [Request]) -> Verdict {
   proved require every request in requests { request.is_well_formed() }
 
+  claim result.is_contested.size == requests.size
+
   // No edit is accepted twice. Where two rows' edits meet, only one of those rows is followed.
   claim in_order(result.accepted)
   claim is_one_row_at_a_time(result.accepted, requests)
