@@ -1,6 +1,6 @@
 // Plans for a source that may have changed since its rows were gathered: by hand, through another
 // sheet, or because this sheet was applied before.
-import ./edits { Patch }
+import ./edits { Edit, Patch }
 import ./markers
 import ./plan { Plan, Proposal, Reason }
 import ./reading { Reading }
@@ -47,6 +47,34 @@ fn Drift.spares(self, earlier: [Char], proposal: Proposal) -> Bool {
     and changes.all(change => change.is_respelling or not @touches(change.reach))
 }
 
+// Returns the place at `start` that reads just as the excerpt did, if there is one. Because of this
+// check, a mistake in following the text can't put an edit on words that the row didn't show.
+fn same_passage(earlier: [Char], excerpt: Span, current: [Char], start: Size) -> Span? {
+  claim if result is some(place) { reads_the_same(earlier, excerpt, current, place) }
+
+  place = Span { start, end: start + excerpt.size() }
+  if current.slice(place.start, place.end) == earlier[excerpt.start..excerpt.end] {
+    place
+  } else {
+    none
+  }
+}
+
+spec fn reads_the_same(earlier: [Char], excerpt: Span, current: [Char], place: Span) -> Bool {
+  excerpt.end <= earlier.size
+    and place.end <= current.size
+    and current[place.start..place.end] == earlier[excerpt.start..excerpt.end]
+}
+
+// Whether the edit is inside the excerpt, or if the text has changed, inside a passage that reads
+// just as the excerpt did.
+pub spec fn was_shown(change: Edit, excerpt: Span, gathered: Reading, current: Reading) -> Bool {
+  if current == gathered { return excerpt.covers(change.span) }
+  any place: Span {
+    place.covers(change.span) and reads_the_same(gathered.chars, excerpt, current.chars, place)
+  }
+}
+
 // Turns a row into one that asks for nothing, and comes back showing what's there now.
 fn displaced(proposal: Proposal, place: Span, current: [Char], reason: Reason) -> Proposal {
   excerpt = words.widen(current, place)
@@ -62,10 +90,20 @@ pub fn settle(
   proposals: [Proposal],
   forms: [markers.Form],
 ) -> Plan {
+  // Whatever others have written is kept: the new text is the current one, with edits only to words
+  // that the scholar saw in a row. That row wasn't in conflict in the text as it was gathered.
+  claim result.only_edits(current)
+  claim every change in result.accepted.changes {
+    any row, proposal in proposals {
+      was_shown(change, proposal.excerpt, gathered, current)
+        and plan.settle(gathered, proposals, forms).conflicts[row] is none
+    }
+  }
+
   // Contradictions are judged in the text that the scholar saw, so that a row can't win just
   // because its rival's passage has changed.
   intended = plan.settle(gathered, proposals, forms)
-  if current.source == gathered.source { return intended }
+  if current == gathered { return intended }
   if current.chars == intended.made.chars {
     return Plan { made: current, accepted: Patch([]), conflicts: intended.conflicts }
   }
@@ -74,16 +112,27 @@ pub fn settle(
   since_applied = Drift(intended.made.chars, current.chars)
   var relocated = List<Proposal>()
   for row, proposal in proposals {
+    invariant every moved in relocated {
+      moved.held is not none or any at, each in proposals {
+        reads_the_same(gathered.chars, each.excerpt, current.chars, moved.excerpt)
+          and intended.conflicts[at] is none
+      }
+    }
+
     held = intended.conflicts[row]?.reason
     start = since_gathered.patch.position(proposal.excerpt.start)
-    is_as_gathered = since_gathered.spares(gathered.chars, proposal)
+    intact = if since_gathered.spares(gathered.chars, proposal) {
+      same_passage(gathered.chars, proposal.excerpt, current.chars, start)
+    } else {
+      none
+    }
+
     is_as_wanted =
       held is none and not since_applied.touches(intended.accepted.follow(proposal.excerpt).after)
-    if is_as_gathered == is_as_wanted {
+    if (intact is not none) == is_as_wanted {
       place = Span { start, end: since_gathered.patch.position(proposal.excerpt.end) }
       relocated.push(displaced(proposal, place, current.chars, held else :source_changed))
-    } else if is_as_gathered {
-      place = Span { start, end: start + proposal.excerpt.size() }
+    } else if intact is some(place) {
       relocated.push(Proposal { excerpt: place, wanted: proposal.wanted, held })
     }
   }

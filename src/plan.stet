@@ -42,8 +42,11 @@ pub spec fn Plan.only_edits(self, source: Reading) -> Bool {
   changes = @accepted.changes
   in_order(changes)
     and @made.chars == edited(source.chars, 0, source.chars.size, changes)
-    and keeps_the_rest(source, changes, @made.source)
-    and (changes.size > 0 or @made.source == source.source)
+    and if changes.is_empty() {
+      @made.source == source.source
+    } else {
+      keeps_the_rest(source, changes, @made.source)
+    }
 }
 
 fn adds_marker(source: Reading, proposal: Proposal, forms: [markers.Form]) -> Bool {
