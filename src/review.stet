@@ -1,10 +1,14 @@
 // Goes through an edited sheet, and works out the files to change and the rows to send back.
 import io
-import ./drift
+import ./drift { was_shown }
+import ./edits { Edit }
 import ./journal { Change }
+import ./markers
 import ./origin { Origin, Source }
 import ./plan { Conflict, Plan, Proposal }
 import ./reading { Reading, text_of, word_end, word_start }
+import ./rewrite { keeps_the_rest }
+import ./span { Span }
 import ./sheet { EditedRow }
 
 pub type Review {
@@ -23,6 +27,50 @@ pub UnknownRow is Shown {
   fn text(self) -> LogLine { "the sheet was made without a row {@number}" }
 }
 
+// Whether one of the sheet's rows is for this excerpt, and no longer reads as it did. `first` is
+// the number of the source's first row.
+spec fn was_edited(
+  excerpt: Span,
+  gathered: Reading,
+  source: Source,
+  first: Int,
+  rows: [EditedRow],
+) -> Bool {
+  any row in rows {
+    source.excerpts.get(row.number - first) == excerpt
+      and excerpt.end <= gathered.chars.size
+      and gathered.chars[excerpt.start..excerpt.end] != row.excerpt
+  }
+}
+
+// Whether the file keeps all of its bytes, but for edits to what these excerpts showed.
+spec fn is_confined(
+  change: Change,
+  gathered: Reading,
+  excerpts: [Span],
+  forms: [markers.Form],
+) -> Bool {
+  current = Reading(change.before, forms)
+  any accepted: List<Edit> {
+    accepted.size > 0
+      and keeps_the_rest(current, accepted, change.after)
+      and every each in accepted {
+        any excerpt in excerpts { was_shown(each, excerpt, gathered, current) }
+      }
+  }
+}
+
+// Whether the change is to this source, and is confined to rows that are in the sheet and edited.
+spec fn is_from_rows(change: Change, made_from: Origin, index: Int, rows: [EditedRow]) -> Bool {
+  source = made_from.sources.get(index) else return false
+  first = 1 + made_from.sources[..index].sum(each => each.excerpts.size)
+  gathered = Reading(source.text, made_from.forms)
+  change.name == source.name and any excerpts: List<Span> {
+    is_confined(change, gathered, excerpts, made_from.forms)
+      and every excerpt in excerpts { was_edited(excerpt, gathered, source, first, rows) }
+  }
+}
+
 // Returns the rows that were changed. `first` is the number of the source's first row.
 fn proposals_in(
   gathered: Reading,
@@ -30,6 +78,8 @@ fn proposals_in(
   first: Int,
   rows: [EditedRow],
 ) -> List<Proposal> {
+  claim every proposal in result { was_edited(proposal.excerpt, gathered, source, first, rows) }
+
   rows.filter_map(row => {
     excerpt = source.excerpts[row.number - first]
     if gathered.chars[excerpt.start..excerpt.end] == row.excerpt { return none }
@@ -44,13 +94,30 @@ pub fn Review.new(
   rows: [EditedRow],
   examine: fn(Str) -> Found fails io.Error,
 ) -> Review {
+  // Only a row that's still in the sheet, and was edited, can change a text. So a deleted row
+  // can't.
+  claim if succeeds {
+    every change in result.changes {
+      any index in 0..made_from.sources.size { is_from_rows(change, made_from, index, rows) }
+    }
+  }
+
+  claim if succeeds and rows.is_empty() { result.changes.is_empty() }
+
   row_count = made_from.row_count()
   if rows.first_where(row => not (1 <= row.number <= row_count)) is some(row) {
     fail UnknownRow { number: row.number }
   }
 
   var review = Review { returned: Origin { forms: made_from.forms, sources: [] } }, first = 1
-  for source in made_from.sources {
+  for index, source in made_from.sources {
+    invariant first == 1 + made_from.sources[..index].sum(each => each.excerpts.size)
+    invariant review.returned.forms == made_from.forms
+    invariant if rows.is_empty() { review.changes.is_empty() }
+    invariant every change in review.changes {
+      any done in 0..made_from.sources.size { is_from_rows(change, made_from, done, rows) }
+    }
+
     start = rows.partition_point(row => row.number < first)
     end = rows.partition_point(row => row.number < first + source.excerpts.size)
     gathered = Reading(source.text, made_from.forms)
@@ -66,6 +133,14 @@ pub fn Review.new(
 }
 
 fn Review.add(edit self, name: Str, gathered: Reading, found: Found, proposals: [Proposal]) {
+  claim @returned.forms == old @returned.forms
+  claim every change in @changes {
+    (old @changes).has(change)
+      or (change.name == name
+        and found == :text(change.before)
+        and is_confined(change, gathered, proposals.map(each => each.excerpt), @returned.forms))
+  }
+
   forms = @returned.forms
   match found {
     :text(text) => {
@@ -79,6 +154,15 @@ fn Review.add(edit self, name: Str, gathered: Reading, found: Found, proposals: 
 }
 
 fn Review.record(edit self, name: Str, before: Reading, settled: Plan) {
+  claim @returned.forms == old @returned.forms
+  claim @changes
+    == old @changes
+      + if settled.made.source == before.source {
+        []
+      } else {
+        [Change { name, before: before.source, after: settled.made.source }]
+      }
+
   if settled.made.source != before.source {
     @changes.push(Change { name, before: before.source, after: settled.made.source })
   }
