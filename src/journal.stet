@@ -82,6 +82,9 @@ fn mend_exchange(folder: io.Folder, slot: Str, name: Str) -> Bool {
 }
 
 fn prepare(folder: io.Folder, changes: [Change]) -> Manifest {
+  // A commit is only pending once all that it takes to roll it back is on the disk.
+  claim before io.Folder.rename(_, _, _, _, _) { io.Folder.sync_tree returned _ }
+
   folder.make_folders(draft)
   for index, change in changes {
     folder.stage(change.name, change.after, at: "{draft}/{index}", durable: false)
@@ -102,6 +105,17 @@ fn prepare(folder: io.Folder, changes: [Change]) -> Manifest {
 }
 
 fn install(folder: io.Folder, slot: Str, entry: Entry) {
+  // The version that's taken out is the one that was read, and isn't known to be open for writing.
+  claim if succeeds { exchange returned _ }
+  claim if succeeds {
+    after exchange(_, _, _) returned _ {
+      (any digest_of(_, name) returned found { name == slot and found == entry.before })
+        and any io.Folder.is_open_for_writing(_, name) returned is_open {
+          name == slot and is_open != true
+        }
+    }
+  }
+
   if digest_of(folder, entry.name) != entry.before { fail folder.error(entry.name, :changed) }
   exchange(folder, slot, entry.name)
   if folder.is_open_for_writing(slot) == true { fail folder.error(entry.name, :busy) }
@@ -110,6 +124,18 @@ fn install(folder: io.Folder, slot: Str, entry: Entry) {
 
 // Returns the commit's number. After a failure, call `recover`.
 pub fn commit(folder: io.Folder, changes: [Change]) -> Int {
+  // No file is touched until the commit is pending. It only succeeds if every file was put in
+  // place, and was found to hold the text that its change was made from.
+  claim before exchange(_, _, _) { prepare returned _ }
+  claim if succeeds { install never failed }
+  claim if succeeds {
+    every change in changes {
+      any install(_, _, entry) returned _ {
+        entry.name == change.name and entry.before == sha256.sha256(change.before)
+      }
+    }
+  }
+
   manifest = prepare(folder, changes)
   for index, entry in manifest.entries { install(folder, "{pending}/{index}", entry) }
 

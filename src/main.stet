@@ -44,6 +44,21 @@ table Outcome     | exit_code: u8 {
   failed          | 2
 }
 
+// A text is only changed through the journal. Other files are sheets, which replace nothing, and
+// their records.
+claim never uses files except [
+  files.read,
+  io.Folder.open_to_edit,
+  io.Folder.lock,
+  Corpus.examine,
+  Corpus.remember,
+  io.save_new,
+  io.sync_parent,
+  journal.commit,
+  journal.reopen,
+  journal.recover,
+]
+
 // A sheet that's already there may hold hours of work, so it's never replaced by another.
 fn save_sheet(path: Path, text: Str) {
   io.save_new(path, text) catch io.Error(e) {
@@ -94,6 +109,17 @@ fn run_apply(folder: Path, sheet_path: Path, options: Apply) -> Outcome {
   // A dry run makes no commit and no sheet, and a real one makes one commit at most.
   claim if options.dry_run { Corpus.commit never called and save_conflicts never called }
   claim Corpus.commit.calls.size <= 1
+
+  // What's committed is what the review of the sheet's rows found. Any conflicts are saved first.
+  claim before Corpus.commit(_, changes) {
+    any sheet.parse(_) returned parsed {
+      any Review.new(_, rows, _) returned found {
+        rows == parsed.rows
+          and changes == found.changes
+          and (found.returned.row_count() == 0 or save_conflicts returned _)
+      }
+    }
+  }
 
   edited = sheet.parse(io.read_text(sheet_path))
   texts = Corpus.open(folder)
