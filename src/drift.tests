@@ -44,6 +44,21 @@ test "a row doesn't win because its rival's passage has changed" {
     == ("A b c", ["contested: A b", "contested: y c"])
 }
 
+test "a row comes back if it can't be told whether its edit has been made" {
+  expect outcome("og\nkonungr", "ok konungr\njarl", [(1, 1, "jarl")])
+    == ("ok konungr\njarl", ["source_changed: konungr↵jarl"])
+  expect outcome("konungr, a", "jarl", [(0, 0, "jarl")]) == ("jarl", ["source_changed: jarl"])
+}
+
+test "a row whose passage has gone comes back showing a word beside it" {
+  expect outcome("a b c", "a c", [(1, 1, "B")]) == ("a c", ["source_changed: c"])
+}
+
+test "rows that are applied again bring back only their conflicts" {
+  rows: List<(Size, Size, Text)> = [(0, 0, "A"), (0, 1, "a x"), (1, 1, "y")]
+  expect outcome("a b", "A b", rows) == ("A b", ["contested: A x", "contested: y"])
+}
+
 test "an edit that has been made isn't made again" {
   expect outcome("a b c d", "a b x c d", [(0, 1, "a b x")]) == ("a b x c d", [])
   expect outcome("a b c d", "a b x c D", [(0, 1, "a b x")]) == ("a b x c D", [])
@@ -74,4 +89,34 @@ test "what somebody else wrote is kept, and the row is made or comes back" (
   at = left.rest.size + 1
   (made, returned) = outcome(gathered, current, [(at, at, "iarl")])
   expect made == if returned.is_empty() { current.replace("jarl", "iarl") } else { current }
+}
+
+test "whatever has become of the text, any one row that comes back is accepted when tried alone" (
+  gathered: Phrase,
+  current: Phrase,
+  has_spaces: Bool,
+  typed: List<(u8, u8, Phrase)>,
+) {
+  source = Reading(gathered.text(), bar)
+  all = words.find(source.chars)
+  proposals = typed.map(((from, size, wanted)) => {
+    first = Int(from) % all.size
+    excerpt = all[first].hull(all[min(first + size % 4, all.size - 1)])
+    Proposal { excerpt, wanted: Reading(wanted.text(), bar).chars }
+  })
+
+  text = if has_spaces { " {current.text()} " } else { current.text() }
+  settled = settle(source, Reading(text, bar), proposals, bar)
+  for returned in settled.conflicts {
+    conflict = returned else continue
+
+    // A sheet drops the spaces at an excerpt's ends, and that mustn't be taken for an edit.
+    shown = text_of(settled.made.chars[conflict.excerpt.start..conflict.excerpt.end])
+    expect shown == shown.trim()
+
+    wanted = text_of(conflict.offered).trim().char_list()
+    again = plan.settle(settled.made, [Proposal { excerpt: conflict.excerpt, wanted }], bar)
+    expect again.conflicts == [none]
+    expect text_of(again.made.chars).contains(text_of(wanted))
+  }
 }

@@ -31,6 +31,11 @@ test "a commit replaces every file" {
   expect state() == "new a, new b"
 }
 
+test "a commit's number is above those of all the others, though some were deleted" {
+  for number in [2, 10] { Fs.write_file("texts/.concord/commit-{number}/manifest", "") }
+  expect commit(texts(), changes) == 11
+}
+
 test "a file that has changed stops the whole commit" {
   io.save("texts/sub/b", "their b")
   expect commit(texts(), changes) fails io.Error { reason: :changed, .. }
@@ -68,6 +73,25 @@ test "a file that's restored by hand after a crash needs no rescue" {
   commit_half()
   io.save("texts/a", "old a")
   expect recover(texts()) == :rolled_back([])
+}
+
+test "a file that's made while an exchange is half done is left, and so is the old version" {
+  _ = prepare(texts(), changes)
+  texts().rename("a", aside_of("{pending}/0"))
+  io.save("texts/a", "their a")
+  kept = ".concord/rescued-1/0.aside"
+  expect recover(texts()) == :rolled_back([Stranded { name: "a", other_version: kept }])
+  expect state() == "their a, old b"
+  expect texts().read_text(kept) == "old a"
+}
+
+test "a rollback lasts, even if an earlier run was killed before it could sync its part" {
+  commit_half()
+  expect texts().swap("{pending}/0", "a", durable: false)
+  expect recover(texts()) == :rolled_back([])
+  Disk.restart(each(0..10))
+  _ = recover(texts())
+  expect state() == "old a, old b"
 }
 
 test "a power cut at any point leaves all of a commit or none" {

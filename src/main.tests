@@ -178,6 +178,39 @@ test "contradictions come back as a smaller sheet, to edit again" with scenarios
   })
 }
 
+test "a row that was copied counts as two" with scenarios {
+  with_sheet(() => {
+    ending = each("ungur", "ungs")
+    edit_row("sheet", 3, line => "{respelled(line)}\n{line.replace("ungr", ending)}")
+    is_agreed = ending == "ungur"
+    expect run_command("apply sagas sheet").exit_code == if is_agreed { 0 } else { 1 }
+    expect sagas() == (egla, if is_agreed { respelled(njala) } else { njala })
+  })
+}
+
+test "a row that deletes all of its words still does so after it has come back" with scenarios {
+  with_sheet(() => {
+    retype_row("sheet", 3, "▸◂")
+    remove_file("sagas/more/njala")
+    expect run_command("apply sagas sheet --conflicts again").exit_code == 1
+    write_file("sagas/more/njala", njala)
+    expect run_command("apply sagas again").exit_code == 0
+    expect sagas() == (egla, ".\r\n")
+  })
+}
+
+test "applying a sheet again doesn't replace the work on its conflicts" with scenarios {
+  with_sheet(() => {
+    contradict()
+    expect run_command("apply sagas sheet --conflicts again").exit_code == 1
+    expect run_command("apply sagas sheet --conflicts again").exit_code == 1
+    replace_all("again", " en ", " og ")
+    work = contents("again")
+    expect run_command("apply sagas sheet --conflicts again").exit_code == 2
+    expect contents("again") == work
+  })
+}
+
 test "nothing is committed if the conflicts can't be saved" with scenarios {
   with_sheet(() => {
     contradict()
@@ -265,6 +298,22 @@ fn with_edited_sheet(scene: fn()) {
   })
 }
 
+test "the rows of a text that can't be read come back, and the others are applied" with scenarios {
+  with_edited_sheet(() => {
+    is_denied = each(true, false)
+    if is_denied {
+      scenarios.main_host().edit_disk(disk => disk.denied = ["sagas/egla"])
+    } else {
+      write_file("sagas/egla", concat(["konungr ", [0xff]]))
+    }
+
+    expect run_command("apply sagas sheet --conflicts again").exit_code == 1
+    expect rows("again").size == 2
+    expect contents("again").contains(if is_denied { "You may not" } else { "no longer UTF-8" })
+    expect contents("sagas/more/njala") == respelled(njala)
+  })
+}
+
 test "a commit can be undone, and then made again" with scenarios {
   with_edited_sheet(() => {
     expect run_command("apply sagas sheet").exit_code == 0
@@ -344,6 +393,31 @@ test "an editor that saves at any moment of an apply loses nothing" with scenari
     if operation == 200 { expect saved is none }  // So no operation was left out.
     expect sagas().1 == if saved is none { respelled(njala) } else { "their work" }
     expect sagas().0 == if result.exit_code == 2 { egla } else { respelled(egla) }
+  })
+}
+
+test "an editor that saves at any moment of an undo loses nothing, and is reported" with scenarios {
+  set_time_limit(120s)
+  with_edited_sheet(() => {
+    expect run_command("apply sagas sheet").exit_code == 0
+    operation = each(1..=200)
+    (result, seen) = sim.pause_at_file_operation(
+      operation,
+      1m,
+      () => run_command("undo sagas 1"),
+      _ => {
+        found = contents("sagas/more/njala")
+        write_file("sagas/more/njala", "their work")
+        found
+      },
+    )
+
+    if operation == 200 { expect seen is none }  // So no operation was left out.
+    expect sagas().1 == if seen is none { njala } else { "their work" }
+    expect sagas().0 == if result.exit_code == 2 { respelled(egla) } else { egla }
+
+    // It hasn't succeeded if the editor saved over the version that it was to take back.
+    expect (result.exit_code != 0) == (seen == respelled(njala))
   })
 }
 

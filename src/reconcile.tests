@@ -63,6 +63,22 @@ test "an edit among words that seem to have moved isn't placed by guessing" {
     == ("a b a b a b a", [0, 1])
 }
 
+test "a row that drops and adds words, and an edit between those, both come back" {
+  source = "at konungr mælti til jarlsins"
+  moved: Row = (0, 4, "konungr mælti til jarlsins þá")
+  expect outcome(source, [moved, (2, 2, "sagði")]) == (source, [0, 1])
+  expect outcome(source, [moved]) == ("konungr mælti til jarlsins þá", [])
+}
+
+test "a contested row keeps all of its edits to try again" {
+  text = "a b c".char_list()
+  requests = ["A b C", "x"].map(wanted => Request {
+    changes: edits.between(text, edits.all_of(text), wanted.char_list()),
+  })
+
+  expect reconcile(text, requests).unmade == requests.map(request => request.changes)
+}
+
 test "a held row is never accepted, and still contradicts" {
   text = "a".char_list()
   changes = ["x", "y"].map(word => edits.between(text, edits.all_of(text), word.char_list()))

@@ -37,6 +37,11 @@ test "blanking an excerpt drops its row, and deleting its word doesn't" {
   expect excerpts(sample().replace("kom", "")) == "Þá  hann/"
 }
 
+test "spaces at an excerpt's ends are dropped, and a typed tab is read as a text's is" {
+  expect excerpts(sample().replace("Þá ▸kom", "▸")) == "hann/kom"
+  expect excerpts(sample().replace(" hann", "\thann")) == "Þá kom␉hann/kom"
+}
+
 test "rows that were cut, wrapped or run together are refused" {
   expect parse(sample().replace(" hann │ 1", "")) fails :not_a_row(3)
   expect parse(sample().replace(" hann", "\nhann")) fails :not_a_row(3)
