@@ -28,6 +28,36 @@ spec fn crosses(site: Site, row: Int, requests: [Request]) -> Bool {
   stretch.start < site.reach.end and site.reach.start < stretch.end and not site.has_row(row)
 }
 
+fn crossing(sites: [Site], row: Size, requests: [Request]) -> List<Site> {
+  proved require are_in_order(sites)
+  claim every site in result { sites.has(site) and crosses(site, row, requests) }
+  claim every site in sites { result.has(site) or not crosses(site, row, requests) }
+
+  stretch = shifted_stretch(requests[row].changes) else return []
+  first = sites.partition_point(site => site.reach.end <= stretch.start)
+  end = sites.partition_point(site => site.reach.start < stretch.end)
+  sites[first..max(first, end)].filter(site => not site.shares.any(share => share.row == row))
+}
+
+fn mark_rows(edit marks: List<Bool>, sites: [Site]) {
+  claim marks.size == old marks.size
+  claim every site in sites {
+    every share in site.shares { marks.get(share.row) == true }
+  }
+
+  claim every row, was_marked in old marks {
+    marks[row] == (was_marked or any site in sites { site.has_row(row) })
+  }
+
+  for site in sites {
+    for share in site.shares { marks[share.row] = true }
+  }
+}
+
+spec fn is_marked_at(site: Site, row: Int, marks: [Bool]) -> Bool {
+  marks.get(row) == true and every share in site.shares { marks.get(share.row) == true }
+}
+
 fn find_contested(text: [Char], requests: [Request], sites: [Site]) -> List<Bool> {
   proved require are_in_order(sites) and every site in sites { is_from(site, requests) }
 
@@ -37,7 +67,14 @@ fn find_contested(text: [Char], requests: [Request], sites: [Site]) -> List<Bool
     site.agrees(text) or every share in site.shares { result[share.row] }
   }
 
-  // A row is only contested for that, or because an edit lies among words that seem to have moved.
+  // So is a row whose words seem to have moved, if others have edits among them, and so are those.
+  claim every row in 0..requests.size {
+    every site in sites {
+      if crosses(site, row, requests) { is_marked_at(site, row, result) }
+    }
+  }
+
+  // No other row is contested.
   claim every row, is_marked in result {
     if is_marked {
       any site in sites {
@@ -55,14 +92,17 @@ fn find_contested(text: [Char], requests: [Request], sites: [Site]) -> List<Bool
     for share in site.shares { is_contested[share.row] = true }
   }
 
-  for row, request in requests {
-    stretch = shifted_stretch(request.changes) else continue
-    for site in sites[sites.partition_point(each => each.reach.end <= stretch.start)..] {
-      if site.reach.start >= stretch.end { break }
-      if site.shares.any(share => share.row == row) { continue }
-      is_contested[row] = true
-      for share in site.shares { is_contested[share.row] = true }
+  for row in 0..requests.size {
+    invariant is_contested.size == requests.size
+    invariant every done in 0..row {
+      every site in sites {
+        if crosses(site, done, requests) { is_marked_at(site, done, is_contested) }
+      }
     }
+
+    found = crossing(sites, row, requests)
+    if not found.is_empty() { is_contested[row] = true }
+    mark_rows(edit is_contested, found)
   }
 
   is_contested
