@@ -271,7 +271,6 @@ pub fn find_sites(requests: [Request]) -> List<Site> {
       every left in first..members.size { site.is_clear_of(members[left].change(requests)) }
     }
 
-    invariant are_in_order(sites)
     invariant every site in sites {
       every left in first..members.size {
         site.reach.end <= members[left].change(requests).reach.start

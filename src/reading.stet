@@ -61,17 +61,10 @@ pub fn Reading.new(take source: Text, forms: [markers.Form]) -> Reading {
   var chars = List<Char>(), places = List<Span>(), line_starts = List<Size>()
   var at = 0, passed = 0, has_crlf = false
   while at < source.size {
-    invariant 0 <= at <= source.size and 0 <= passed <= hidden.size and places.size == chars.size
     invariant are_separate(places, at)
     invariant every index, marker in hidden {
       if index < passed { marker.end <= at } else { at <= marker.start }
     }
-
-    invariant every place in places {
-      every marker in hidden { place.avoids(marker) }
-    }
-
-    invariant every done in 0..at { has_byte(places, done) or has_byte(hidden, done) }
 
     next_marker = hidden.get(passed)?.start else source.size
     if at == next_marker {

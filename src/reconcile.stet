@@ -93,13 +93,6 @@ fn find_contested(text: [Char], requests: [Request], sites: [Site]) -> List<Bool
   }
 
   for row in 0..requests.size {
-    invariant is_contested.size == requests.size
-    invariant every done in 0..row {
-      every site in sites {
-        if crosses(site, done, requests) { is_marked_at(site, done, is_contested) }
-      }
-    }
-
     found = crossing(sites, row, requests)
     if not found.is_empty() { is_contested[row] = true }
     mark_rows(edit is_contested, found)

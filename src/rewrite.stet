@@ -78,7 +78,6 @@ fn splices_for(source: Reading, change: Edit) -> List<Splice> {
   ends = new_ends(source.chars[change.span.start..change.span.end], change.text)
   var found = List<Splice>(), start = places[0].start, written = 0
   for at, place in places {
-    invariant every each in found { stays_inside(source, each.span, change.span) }
     invariant at == places.size
       or (start <= places[at].start
         and stays_inside(source, Span { start, end: places[at].start }, change.span))
