@@ -166,6 +166,11 @@ fn restore(folder: io.Folder, slot: Str, entry: Entry) -> Bool {
 pub data Stranded { name: Text, other_version: Text }
 
 fn roll_back(folder: io.Folder) -> List<Stranded> {
+  // The commit stays pending until the restored files are on the disk.
+  claim before io.Folder.rename(_, from, _, _, _) {
+    from != pending or file_changes.sync_reachable returned _
+  }
+
   manifest = read_manifest(folder, pending)
   rescued = "{home}/rescued-{next_number(folder, "rescued-")}"
   var stranded = List<Stranded>()

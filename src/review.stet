@@ -8,8 +8,8 @@ import ./origin { Origin, Source }
 import ./plan { Conflict, Plan, Proposal }
 import ./reading { Reading, text_of, word_end, word_start }
 import ./rewrite { keeps_the_rest }
-import ./span { Span }
 import ./sheet { EditedRow }
+import ./span { Span }
 
 pub type Review {
   pub readonly changes: List<Change> = [],
@@ -94,8 +94,7 @@ pub fn Review.new(
   rows: [EditedRow],
   examine: fn(Str) -> Found fails io.Error,
 ) -> Review {
-  // Only a row that's still in the sheet, and was edited, can change a text. So a deleted row
-  // can't.
+  // Only a row that's still in the sheet, and was edited, can change a text.
   claim if succeeds {
     every change in result.changes {
       any index in 0..made_from.sources.size { is_from_rows(change, made_from, index, rows) }
