@@ -90,6 +90,8 @@ pub fn settle(
   proposals: [Proposal],
   forms: [markers.Form],
 ) -> Plan {
+  claim if current == gathered { result == plan.settle(gathered, proposals, forms) }
+
   // Whatever others have written is kept: the new text is the current one, with edits only to words
   // that the scholar saw in a row. That row wasn't in conflict in the text as it was gathered.
   claim result.only_edits(current)

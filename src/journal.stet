@@ -84,6 +84,9 @@ fn mend_exchange(folder: io.Folder, slot: Str, name: Str) -> Bool {
 fn prepare(folder: io.Folder, changes: [Change]) -> Manifest {
   // A commit is only pending once all that it takes to roll it back is on the disk.
   claim before io.Folder.rename(_, _, _, _, _) { io.Folder.sync_tree returned _ }
+  claim before io.Folder.sync_tree(_, _) { io.Folder.save returned _ }
+  claim after io.Folder.sync_tree(_, _) returned _ { io.Folder.stage never called }
+  claim if succeeds { io.Folder.rename returned _ }
 
   folder.make_folders(draft)
   for index, change in changes {

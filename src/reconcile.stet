@@ -116,6 +116,7 @@ pub fn reconcile(text: [Char], requests: [Request]) -> Verdict {
   proved require every request in requests { request.is_well_formed() }
 
   claim result.is_contested.size == requests.size
+  claim result.is_contested == find_contested(text, requests, find_sites(requests))
 
   // No edit is accepted twice. Where two rows' edits meet, only one of those rows is followed.
   claim in_order(result.accepted)
