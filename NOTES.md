@@ -40,6 +40,7 @@
 - A row whose excerpt is blank counts as deleted. To delete all of an excerpt's words, leave `▸◂`.
 - Spaces at the ends of an excerpt, and the column with the file's name, are ignored.
 - A row is applied whole or not at all.
+- A row that's copied counts as two rows, which may agree or contradict each other.
 - Two different edits to one word contradict each other, even if they change different letters. So do
   two that touch, unless one of them only replaces a word by a word.
 - If a row drops words in one place and adds words in another, it's contradicted by any edit in
