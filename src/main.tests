@@ -335,6 +335,19 @@ test "an undo that would lose later work is refused whole" with scenarios {
   })
 }
 
+test "an undo is refused whole if an old version has been damaged" with scenarios {
+  with_edited_sheet(() => {
+    expect run_command("apply sagas sheet").exit_code == 0
+    write_file("sagas/.concord/commit-1/1", "")
+    result = run_command("undo sagas 1")
+    expect sagas() == (respelled(egla), respelled(njala))
+    expect result == CommandResult {
+      exit_code: 2,
+      stderr: "concord: the old version of more/njala is gone or changed, so nothing was undone\n",
+    }
+  })
+}
+
 // This shows the state of both texts, after recovering as every command does.
 const show_state = "apply sagas sheet --dry-run"
 
