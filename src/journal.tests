@@ -1,3 +1,4 @@
+import file_details
 import sim
 import system { FakeDisk }
 
@@ -58,6 +59,47 @@ test "a file that's open for writing stops the whole undo, and gets what's writt
   expect recover(texts()) == :not_needed
   writer.add(" and theirs")
   expect state() == "new a, new b and theirs"
+}
+
+type Damage = removed | emptied | lengthened | overwritten(Str) | made_a_link | made_a_folder
+
+fn damage(path: Path, how: Damage) {
+  contents = io.read(path)
+  io.remove(path)
+  match how {
+    :removed => {}
+    :emptied => io.save(path, "")
+    :lengthened => io.save(path, concat([contents, "!"]))
+    :overwritten(text) => io.save(path, text)
+    :made_a_link => file_details.make_symlink("elsewhere", path)
+    :made_a_folder => io.make_folders(path)
+  }
+}
+
+test "whatever has become of a commit's files, an undo gives the old texts or changes nothing" {
+  Disk.supports_swaps = each(true, false)
+  expect commit(texts(), changes) == 1
+  damage(
+    "texts/.concord/commit-1/{each("0", "1", "manifest")}",
+    each(
+      :removed,
+      :emptied,
+      :lengthened,
+      :overwritten(each("new a", "old b")),
+      :made_a_link,
+      :made_a_folder,
+    ),
+  )
+
+  is_refused = {
+    reopen(texts(), 1)
+    false
+  } catch _ {
+    true
+  }
+
+  _ = recover(texts())
+  expect state() == if is_refused { "new a, new b" } else { "old a, old b" }
 }
 
 test "a file that's edited after a crash is left alone, and its old version is kept" {
