@@ -55,6 +55,8 @@
 ### Committing
 - A changed file is a new file with the old one's permissions. Its other hard links keep the old text.
 - The corpus has to be on one file system.
+- An undo is refused if an old version in `commit-N/` is missing or has changed, as it does when it's
+  edited through another hard link.
 - If a file changes during a commit, or is opened for writing, the whole commit is rolled back.
 - An undo is refused while one of its texts is open for writing. If a rollback or an undo that has
   begun meets such a text, it stops, and every command fails until the text is closed. The next one

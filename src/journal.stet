@@ -198,13 +198,14 @@ fn parent_of(name: Str) -> Text {
   if last is none { "" } else { parent }
 }
 
-pub type CannotUndo = no_commit(number: Int) | changed_since(name: Text)
+pub type CannotUndo = no_commit(number: Int) | changed_since(name: Text) | damaged(name: Text)
 
 pub CannotUndo is Shown {
   fn text(self) -> LogLine {
     match self {
       :no_commit(number) => "there's no commit {number}"
       :changed_since(name) => "{name} has changed since that commit, so nothing was undone"
+      :damaged(name) => "the old version of {name} is gone or changed, so nothing was undone"
     }
   }
 }
@@ -213,8 +214,10 @@ pub CannotUndo is Shown {
 pub fn reopen(folder: io.Folder, number: Int) {
   done = "{home}/commit-{number}"
   if not folder.exists(done) { fail CannotUndo.no_commit(number) }
-  for entry in read_manifest(folder, done).entries {
+  for index, entry in read_manifest(folder, done).entries {
+    slot = "{done}/{index}"
     if digest_of(folder, entry.name) != entry.after { fail CannotUndo.changed_since(entry.name) }
+    if digest_of(folder, slot) != entry.before { fail CannotUndo.damaged(entry.name) }
     if folder.is_open_for_writing(entry.name) == true { fail folder.error(entry.name, :busy) }
   }
 
