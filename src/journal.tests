@@ -61,6 +61,14 @@ test "a file that's open for writing stops the whole undo, and gets what's writt
   expect state() == "new a, new b and theirs"
 }
 
+test "an undo doesn't publish a text that has been made private since" {
+  expect commit(texts(), changes) == 1
+  file_details.chmod("texts/sub/b", 0o600)
+  reopen(texts(), 1) catch _ {}
+  _ = recover(texts())
+  expect file_details.metadata("texts/sub/b", follow: false)?.mode == 0o600
+}
+
 type Damage = removed | emptied | lengthened | overwritten(Str) | made_a_link | made_a_folder
 
 fn damage(path: Path, how: Damage) {
