@@ -69,6 +69,27 @@ test "an undo doesn't publish a text that has been made private since" {
   expect file_details.metadata("texts/sub/b", follow: false)?.mode == 0o600
 }
 
+type Mode = Int where 0 <= it <= 0o777
+
+fn mode_and_group(path: Path) -> (Int, Int)? {
+  file_details.metadata(path, follow: false).map(found => (found.mode, found.group))
+}
+
+test "an undo never changes who may use a text" (mode: Mode, is_regrouped: Bool) {
+  Disk.ignores_modes = true
+  file_details.chmod("texts/sub/b", mode)
+  expect commit(texts(), changes) == 1
+  flipped = each(0, 0o400, 0o200, 0o040, 0o020, 0o004, 0o002)
+  file_details.chmod("texts/sub/b", mode ^ flipped)
+  if is_regrouped { file_details.chown("texts/sub/b", none, 77) }
+  wanted = mode_and_group("texts/sub/b")
+
+  reopen(texts(), 1) catch _ {}
+  _ = recover(texts())
+  expect mode_and_group("texts/sub/b") == wanted
+  expect state() == if flipped == 0 and not is_regrouped { "old a, old b" } else { "new a, new b" }
+}
+
 type Damage = removed | emptied | lengthened | overwritten(Str) | made_a_link | made_a_folder
 
 fn damage(path: Path, how: Damage) {
