@@ -57,6 +57,8 @@
 - The corpus has to be on one file system.
 - An undo is refused if an old version in `commit-N/` is missing or has changed, as it does when it's
   edited through another hard link.
+- An undo is refused if a text's mode or group has changed since the commit. Recovery from a crash
+  can't be refused, so it gives each text the permissions that it had before the commit.
 - If a file changes during a commit, or is opened for writing, the whole commit is rolled back.
 - An undo is refused while one of its texts is open for writing. If a rollback or an undo that has
   begun meets such a text, it stops, and every command fails until the text is closed. The next one

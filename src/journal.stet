@@ -10,6 +10,7 @@
 // file at the last instant, its version ends up in the slot, where we see it and put it back.
 import bytes { Bytes }
 import file_changes
+import file_details
 import io
 import sha256
 
@@ -198,7 +199,11 @@ fn parent_of(name: Str) -> Text {
   if last is none { "" } else { parent }
 }
 
-pub type CannotUndo = no_commit(number: Int) | changed_since(name: Text) | damaged(name: Text)
+pub type CannotUndo =
+  | no_commit(number: Int)
+  | changed_since(name: Text)
+  | damaged(name: Text)
+  | other_access(name: Text)
 
 pub CannotUndo is Shown {
   fn text(self) -> LogLine {
@@ -206,8 +211,13 @@ pub CannotUndo is Shown {
       :no_commit(number) => "there's no commit {number}"
       :changed_since(name) => "{name} has changed since that commit, so nothing was undone"
       :damaged(name) => "the old version of {name} is gone or changed, so nothing was undone"
+      :other_access(name) => "{name} has another mode or group now, so nothing was undone"
     }
   }
+}
+
+fn access_to(folder: io.Folder, name: Str) -> (Int, Int)? {
+  file_details.metadata_in(folder, name).map(found => (found.mode, found.group))
 }
 
 // Marks a commit as unfinished, so that `recover` rolls it back.
@@ -219,6 +229,11 @@ pub fn reopen(folder: io.Folder, number: Int) {
     if digest_of(folder, entry.name) != entry.after { fail CannotUndo.changed_since(entry.name) }
     if digest_of(folder, slot) != entry.before { fail CannotUndo.damaged(entry.name) }
     if folder.is_open_for_writing(entry.name) == true { fail folder.error(entry.name, :busy) }
+
+    // The old version is a file of its own, so it brings its permissions back with it.
+    if access_to(folder, slot) != access_to(folder, entry.name) {
+      fail CannotUndo.other_access(entry.name)
+    }
   }
 
   folder.rename(done, pending)
