@@ -51,6 +51,9 @@ for file in outside sagas/locked sagas/open; do expect_text "$file" konungr; don
 # The records of both sheets hold whole texts, so only their owner may read them.
 [ "$(stat -c %a sagas/.concord/sheets/* | tr '\n' ' ')" = '600 600 ' ]
 
+# So do a commit's old versions, which have left the folders that may have kept others out.
+[ "$(stat -c %a sagas/.concord/commit-1)" = 700 ]
+
 chmod 644 sagas/locked
 rm sagas/swapped
 echo konungr > sagas/swapped
