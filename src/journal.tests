@@ -232,3 +232,27 @@ test "a file that's saved at any moment keeps what was saved" {
   _ = recover(texts())
   expect io.read_text("texts/a") == "their a"
 }
+
+// Returns the contents of the files below a folder that other users could reach and read.
+fn open_to_others(folder: Path) -> List<Text> {
+  var found = List<Text>()
+  for name in io.list_names(folder) {
+    path: Path = "{folder}/{name}"
+    details = file_details.metadata(path, follow: false) else continue
+    if details.kind is :folder {
+      if (details.mode & 0o011) != 0 { found += open_to_others(path) }
+    } else if (details.mode & 0o044) != 0 {
+      found.push(io.read(path).utf8_lossy())
+    }
+  }
+
+  found
+}
+
+test "others can't read a text from a private folder at any moment" {
+  file_details.chmod("texts/sub", 0o700)
+  io.make_folders("texts/.concord")  // as gathering does
+  meanwhile = interrupt(each(Job.all), () => open_to_others("texts")) else []
+  seen = meanwhile + open_to_others("texts")
+  expect not seen.has("old b") and not seen.has("new b")
+}
