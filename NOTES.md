@@ -55,6 +55,8 @@
 ### Committing
 - A changed file is a new file with the old one's permissions. Its other hard links keep the old text.
 - The corpus has to be on one file system.
+- A commit's folder is private. So only the user who made a commit can undo it, or roll it back after
+  a crash. Until they do that, other users' commands fail.
 - An undo is refused if an old version in `commit-N/` is missing or has changed, as it does when it's
   edited through another hard link.
 - An undo is refused if a text's mode or group has changed since the commit. Recovery from a crash

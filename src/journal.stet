@@ -89,7 +89,7 @@ fn prepare(folder: io.Folder, changes: [Change]) -> Manifest {
   claim after io.Folder.sync_tree(_, _) returned _ { io.Folder.stage never called }
   claim if succeeds { io.Folder.rename returned _ }
 
-  folder.make_folders(draft)
+  folder.make_folders(draft, mode: 0o700)  // A text may be private only because its folder is.
   for index, change in changes {
     folder.stage(change.name, change.after, at: "{draft}/{index}", durable: false)
   }
