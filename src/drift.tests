@@ -64,6 +64,16 @@ test "an edit that has been made isn't made again" {
   expect outcome("a b c d", "a b x c D", [(0, 1, "a b x")]) == ("a b x c D", [])
 }
 
+test "a word that was added beside an excerpt isn't added again once the lines are rewrapped" {
+  expect outcome("konungr til", "konungr Haraldr\ntil", [(0, 0, "konungr Haraldr")])
+    == ("konungr Haraldr\ntil", ["source_changed: konungr"])
+}
+
+test "a row that drops its last word isn't forgotten once the lines are rewrapped" {
+  expect outcome("konungr svá til", "konungr svá\ntil", [(0, 1, "konungr")])
+    == ("konungr svá\ntil", ["source_changed: konungr svá"])
+}
+
 test "applying a row again changes nothing, whatever has happened elsewhere" (
   left: Phrase,
   before: Phrase,
