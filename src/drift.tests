@@ -1,5 +1,5 @@
 import ./reading { text_of }
-import ./samples { Phrase }
+import ./samples { Gap, Phrase, Word }
 
 const bar: List<markers.Form> = ["|"]
 
@@ -86,6 +86,35 @@ test "applying a row again changes nothing, whatever has happened elsewhere" (
   rows: List<(Size, Size, Text)> = [(first, first + before.rest.size, after.text())]
   current = "{outcome(gathered, gathered, rows).0} {addition.text()}"
   expect outcome(gathered, current, rows).0 == current
+}
+
+type Words = List<Word> where 1 <= it.size <= 3
+
+// Puts the gaps after the words in turn.
+fn spaced(all: [Word], gaps: [Gap] = [:space]) -> Text {
+  List.filled_by(all.size, at => all[at].text + gaps[at % gaps.size].text).join("")
+}
+
+test "however a text is respaced, a row's words are added or dropped once, or it comes back" (
+  left: Words,
+  kept: Words,
+  extra: Words,
+  right: Words,
+  gaps: [Gap; 5],
+) {
+  longer = if each(true, false) { kept + extra } else { extra + kept }
+  (shown, typed) = if each(true, false) { (kept, longer) } else { (longer, kept) }
+  (gathered, wanted) = (left + shown + right, left + typed + right)
+  was_applied = each(true, false)
+  current = spaced(if was_applied { wanted } else { gathered }, gaps)
+
+  rows: List<(Size, Size, Text)> = [(left.size, left.size + shown.size - 1, spaced(typed).trim())]
+  (made, returned) = outcome(spaced(gathered), current, rows)
+  expect if returned.is_empty() {
+    made.replace(",", "").replace("\n", " ") == spaced(wanted)
+  } else {
+    made == current
+  }
 }
 
 test "what somebody else wrote is kept, and the row is made or comes back" (
