@@ -49,6 +49,8 @@
   comes back, and if edits form one between them, so do all of that text's edited rows.
 - If a text has changed since it was gathered, a row is still applied if its own excerpt is intact.
   Otherwise it comes back showing the current text, with what was typed as a comment.
+- A row that does more than respell words also comes back if the spaces or punctuation beside such
+  an edit have changed, or the next word has, even outside its excerpt.
 - Applying a sheet again doesn't repeat its edits, and doesn't replace its conflicts sheet.
 - The rows of a file that's missing, read-only or open for writing come back.
 

@@ -2,6 +2,7 @@
 // sheet, or because this sheet was applied before.
 import ./edits { Edit, Patch }
 import ./markers
+import ./overlaps { joint }
 import ./plan { Plan, Proposal, Reason }
 import ./reading { Reading }
 import ./span { Span }
@@ -40,11 +41,20 @@ fn Drift.touches(self, passage: Span) -> Bool {
 }
 
 // Whether a row still means what it did. Text may have been added right beside its excerpt, unless
-// the row does more at that end than respell a word.
-fn Drift.spares(self, earlier: [Char], proposal: Proposal) -> Bool {
-  changes = edits.between(earlier, proposal.excerpt, proposal.wanted)
-  not @enters(proposal.excerpt)
-    and changes.all(change => change.is_respelling or not @touches(change.reach))
+// that's in the vicinity of one of its edits.
+fn Drift.spares(self, excerpt: Span, nearby: [Span]) -> Bool {
+  not @enters(excerpt) and nearby.all(vicinity => not @touches(vicinity))
+}
+
+// Returns, for each of a row's edits that does more than respell a word, the stretch that shows
+// whether it has been made. That may go past the excerpt, since a comparison of two versions can
+// put such an edit anywhere among the gaps beside it, and the words that are like its own.
+fn vicinities(text: [Char], proposal: Proposal) -> List<Span> {
+  edits.between(text, proposal.excerpt, proposal.wanted).filter_map(change => {
+    if change.is_respelling { return none }
+    own = words.tokens(text[change.span.start..change.span.end]) + words.tokens(change.text)
+    words.spread(text, change.reach, over: own)
+  })
 }
 
 // Returns the place at `start` that reads just as the excerpt did, if there is one. Because of this
@@ -123,14 +133,15 @@ pub fn settle(
 
     held = intended.conflicts[row]?.reason
     start = since_gathered.patch.position(proposal.excerpt.start)
-    intact = if since_gathered.spares(gathered.chars, proposal) {
+    nearby = vicinities(gathered.chars, proposal)
+    intact = if since_gathered.spares(proposal.excerpt, nearby) {
       same_passage(gathered.chars, proposal.excerpt, current.chars, start)
     } else {
       none
     }
 
-    is_as_wanted =
-      held is none and not since_applied.touches(intended.accepted.follow(proposal.excerpt).after)
+    if_made = intended.accepted.follow(joint(nearby + [proposal.excerpt])).after
+    is_as_wanted = held is none and not since_applied.touches(if_made)
     if (intact is not none) == is_as_wanted {
       place = Span { start, end: since_gathered.patch.position(proposal.excerpt.end) }
       relocated.push(displaced(proposal, place, current.chars, held else :source_changed))

@@ -107,4 +107,23 @@ pub fn widen(text: [Char], span: Span) -> Span {
   Span { start, end }
 }
 
+// Widens a span of whole tokens until it meets a word that isn't one of `over`, or else reaches the
+// ends of the text.
+pub fn spread(text: [Char], span: Span, over: [[Char]]) -> Span {
+  var start = span.start, end = span.end
+  for at in reverse 0..span.start {
+    if is_word_at(text, at) and is_word_at(text, at - 1) { continue }
+    if is_word_at(text, at) and not over.has(text[at..start]) { break }
+    start = at
+  }
+
+  for at in span.end..text.size {
+    if is_word_at(text, at) and is_word_at(text, at + 1) { continue }
+    if is_word_at(text, at) and not over.has(text[end..at + 1]) { break }
+    end = at + 1
+  }
+
+  Span { start, end }
+}
+
 fn is_word_at(text: [Char], at: Int) -> Bool { text.get(at) is some(found) and is_word_char(found) }
