@@ -50,6 +50,13 @@ test "two edits never add up to a word that nobody wrote" {
   expect outcome("a, b", [(0, 1, "a,b"), (0, 1, "a b")]) == ("a, b", [0, 1])
 }
 
+test "a word that two rows add isn't added twice because one of them edits beside it too" {
+  expect outcome("hans var jarl", [(0, 1, "hans, þá var"), (1, 2, "þá var jarl")])
+    == ("hans var jarl", [0, 1])
+  expect outcome("á konungr hans ok", [(0, 2, "á en hans"), (2, 3, "en hans ok")])
+    == ("á konungr hans ok", [0, 1])
+}
+
 test "a contested row is held whole, and other rows go ahead" {
   expect outcome("a b c d", [(0, 1, "A x"), (1, 2, "y c"), (2, 3, "c D")]) == ("a b c D", [0, 1])
 }
