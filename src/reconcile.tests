@@ -158,3 +158,36 @@ test "any one edit is made once, whichever rows show it" (
 
   expect outcome(source, rows) == (wanted.join(" "), [])
 }
+
+// What the scholar does at one word of a text. What's added is a word that the text doesn't have.
+type Act = keep | respell | replace | drop | add_comma | add_before | add_after
+
+type Acts = List<Act> where 2 <= it.size <= 8
+
+const distinct: List<Text> = ["á", "konungr", "hans", "var", "jarl", "ok", "Haraldr", "þeir"]
+
+fn reworded(at: Int, act: Act) -> List<Text> {
+  word = distinct[at]
+  match act {
+    :keep => [word]
+    :respell => ["{word}u"]
+    :replace => ["new{at}"]
+    :drop => []
+    :add_comma => ["{word},"]
+    :add_before => ["new{at}", word]
+    :add_after => [word, "new{at}"]
+  }
+}
+
+test "rows that all show one new text never put a word in it twice" (acts: Acts, starts: [u8; 3]) {
+  size = each(2..=4)
+  pieces = List.filled_by(acts.size, at => reworded(at, acts[at]))
+  rows: List<Row> = starts.map(start => {
+    first = Int(start) % acts.size
+    end = min(first + size, acts.size)
+    (first, end - 1, pieces[first..end].flat_map(piece => copy piece).join(" "))
+  })
+
+  made = outcome(distinct[..acts.size].join(" "), rows).0.replace(",", "").words().list()
+  expect Set.of(made.map(word => copy word)).size == made.size
+}
