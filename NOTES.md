@@ -45,6 +45,8 @@
   two that touch, unless one of them only replaces a word by a word.
 - If a row drops words in one place and adds words in another, it's contradicted by any edit in
   between that it doesn't make too.
+- Two rows also contradict each other if they write the same word or punctuation side by side, where
+  one of them shows both places, since that may be one addition. To get both, put them in one row.
 - Markers can't be added or removed from a sheet. Those in a deleted word stay. A row that types one
   comes back, and if edits form one between them, so do all of that text's edited rows.
 - If a text has changed since it was gathered, a row is still applied if its own excerpt is intact.

@@ -98,6 +98,7 @@ fn requests_for(source: Reading, proposals: [Proposal], held: [Reason?]) -> List
   }
 
   List.filled_by(proposals.size, row => Request {
+    excerpt: proposals[row].excerpt,
     changes: edits.between(source.chars, proposals[row].excerpt, proposals[row].wanted),
     is_held: held[row] is not none,
   })

@@ -1,6 +1,7 @@
 // Decides among the edits that a sheet's rows make to one text.
 //
 // A row is accepted whole or not at all, since half of a rewording can be worse than none.
+import ./echoes
 import ./edits { Edit, in_order }
 import ./overlaps { Request, Site, are_in_order, find_sites, is_clear_of, is_from, joint }
 import ./span { Span }
@@ -74,7 +75,7 @@ fn find_contested(text: [Char], requests: [Request], sites: [Site]) -> List<Bool
     }
   }
 
-  // No other row is contested.
+  // No other row is marked.
   claim every row, is_marked in result {
     if is_marked {
       any site in sites {
@@ -116,7 +117,13 @@ pub fn reconcile(text: [Char], requests: [Request]) -> Verdict {
   proved require every request in requests { request.is_well_formed() }
 
   claim result.is_contested.size == requests.size
-  claim result.is_contested == find_contested(text, requests, find_sites(requests))
+
+  // A row is contested if `find_contested` says so, or if another may be making its addition too.
+  claim every row, is_marked in result.is_contested {
+    is_marked
+      == (find_contested(text, requests, find_sites(requests))[row]
+        or any site in echoes.find(text, requests, find_sites(requests)) { site.has_row(row) })
+  }
 
   // No edit is accepted twice. Where two rows' edits meet, only one of those rows is followed.
   claim in_order(result.accepted)
@@ -157,7 +164,10 @@ pub fn reconcile(text: [Char], requests: [Request]) -> Verdict {
   }
 
   sites = find_sites(requests)
-  is_contested = find_contested(text, requests, sites)
+  repeats = echoes.find(text, requests, sites)
+  prove if requests.size == 1 { repeats.is_empty() }
+  var is_contested = find_contested(text, requests, sites)
+  mark_rows(edit is_contested, repeats)
   var accepted = List<Edit>(), unmade = List.filled(requests.size, List<Edit>())
   for at, site in sites {
     invariant in_order(accepted) and is_one_row_at_a_time(accepted, requests)

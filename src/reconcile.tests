@@ -5,13 +5,15 @@ import ./words
 // A row, by the first and last words of its excerpt, and how it should read.
 type Row = (Size, Size, Text)
 
+fn request(text: [Char], excerpt: Span, wanted: Str) -> Request {
+  Request { excerpt, changes: edits.between(text, excerpt, wanted.char_list()) }
+}
+
 // Returns the new text, and the rows that are contested.
 fn outcome(source: Str, rows: [Row]) -> (Text, List<Int>) {
   text = source.char_list()
   all = words.find(text)
-  requests = rows.map(((first, last, wanted)) => Request {
-    changes: edits.between(text, all[first].hull(all[last]), wanted.char_list()),
-  })
+  requests = rows.map(((first, last, wanted)) => request(text, all[first].hull(all[last]), wanted))
 
   verdict = reconcile(text, requests)
   var contested = List<Int>()
@@ -57,6 +59,13 @@ test "a word that two rows add isn't added twice because one of them edits besid
     == ("á konungr hans ok", [0, 1])
 }
 
+test "a word is written twice if that's plainly what was asked for" {
+  expect outcome("a b c", [(0, 1, "a, x x b"), (1, 2, "b c")]) == ("a, x x b c", [])
+  expect outcome("a b c", [(0, 2, "x x c"), (1, 2, "x c")]) == ("x x c", [])
+  expect outcome("ok ok", [(0, 1, "og ok"), (0, 1, "ok og")]) == ("og og", [])
+  expect outcome("a b c", [(0, 2, "x b c"), (0, 2, "a b x")]) == ("x b x", [])
+}
+
 test "a contested row is held whole, and other rows go ahead" {
   expect outcome("a b c d", [(0, 1, "A x"), (1, 2, "y c"), (2, 3, "c D")]) == ("a b c D", [0, 1])
 }
@@ -79,19 +88,16 @@ test "a row that drops and adds words, and an edit between those, both come back
 
 test "a contested row keeps all of its edits to try again" {
   text = "a b c".char_list()
-  requests = ["A b C", "x"].map(wanted => Request {
-    changes: edits.between(text, edits.all_of(text), wanted.char_list()),
-  })
-
-  expect reconcile(text, requests).unmade == requests.map(request => request.changes)
+  requests = ["A b C", "x"].map(wanted => request(text, edits.all_of(text), wanted))
+  expect reconcile(text, requests).unmade == requests.map(each => each.changes)
 }
 
 test "a held row is never accepted, and still contradicts" {
   text = "a".char_list()
-  changes = ["x", "y"].map(word => edits.between(text, edits.all_of(text), word.char_list()))
-  held = Request { changes: changes[0], is_held: true }
+  held = Request { ..request(text, edits.all_of(text), "x"), is_held: true }
+  rival = request(text, edits.all_of(text), "y")
   expect reconcile(text, [held]).accepted == []
-  expect reconcile(text, [held, Request { changes: changes[1] }]).is_contested == [true, true]
+  expect reconcile(text, [held, rival]).is_contested == [true, true]
 }
 
 type Context = Int where 0 <= it <= 5

@@ -1,0 +1,65 @@
+// Finds what may be one addition that two rows seem to make in different places.
+//
+// A row's edits are worked out from how it reads. So "á konungr hans" → "á en hans" seems to
+// replace a word, though the scholar may have dropped one, and added the "en" that another row adds
+// before "hans". Those two edits don't meet, but to make both would write "en" twice.
+import ./overlaps { Request, Site }
+import ./words
+
+// Whether one of the rows at `site` has `other` in its excerpt, or at its edge.
+fn shows(site: Site, other: Site, requests: [Request]) -> Bool {
+  site.shares.any(share => {
+    excerpt = requests[share.row].excerpt
+    excerpt.start <= other.reach.end and other.reach.start <= excerpt.end
+  })
+}
+
+// Returns the word that's respelled at the site, if that's all that happens there.
+fn respelled(text: [Char], site: Site) -> [Char]? {
+  if site.shares.any(share => share.changes.any(change => not change.is_respelling)) { return none }
+  text[site.reach.start..site.reach.end]
+}
+
+// Whether two sites that write the same thing may be one edit. They aren't if one row has both, if
+// no row at either shows the other, or if they respell a word that the text already repeats.
+fn may_be_one(text: [Char], requests: [Request], first: Site, second: Site) -> Bool {
+  first.shares.all(one => second.shares.all(other => one.row != other.row))
+    and (shows(first, second, requests) or shows(second, first, requests))
+    and (respelled(text, first) is none or respelled(text, first) != respelled(text, second))
+}
+
+// Returns the words and the punctuation that the site's edits write.
+fn written(site: Site) -> List<[Char]> {
+  site.shares
+    .flat_map(share => share.changes.flat_map(change => words.tokens(change.text)))
+    .filter(token => token != [' '])
+}
+
+// Returns the sites that write what another does, with no unedited word between them, and that may
+// be one edit with it.
+pub fn find(text: [Char], requests: [Request], sites: [Site]) -> List<Site> {
+  claim every site in result {
+    sites.has(site) and any other in sites {
+      may_be_one(text, requests, site, other) or may_be_one(text, requests, other, site)
+    }
+  }
+
+  var found = List<Site>(), last_writer = Map<List<Char>, Size>()
+  for at, site in sites {
+    gap_start = if at == 0 { 0 } else { sites[at - 1].reach.end }
+    if text[gap_start..site.reach.start].any(each => words.is_word_char(each)) {
+      last_writer = Map()
+    }
+
+    tokens = written(site)
+    for earlier in Set.of(tokens.filter_map(token => last_writer.get(token))) {
+      if may_be_one(text, requests, sites[earlier], site) {
+        found.extend([copy sites[earlier], copy site])
+      }
+    }
+
+    for token in tokens { last_writer[copy token] = at }
+  }
+
+  found
+}
