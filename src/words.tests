@@ -27,6 +27,12 @@ test "wildcards" {
   expect Pattern.of(each("", "two words", "a-b")) is none
 }
 
+test "a wildcard takes a letter together with its accents" {
+  // Unicode has no single character for ǫ with an acute.
+  expect excerpts("hǫ\u{301}num hǫnum", "h?num") == "hǫ\u{301}num/hǫnum"
+  expect excerpts("hǫ\u{301}num hǫnum", "hǫ*") == "hǫnum"
+}
+
 test "an excerpt stops at the ends of its text" {
   expect excerpts("x a b, c x d e f x.", "x", context: 2) == "x a b/b, c x d e/e f x"
 }
