@@ -27,7 +27,8 @@
 - A word is a run of letters, digits, accents, private-use characters and ⁊. A marker doesn't end a
   word. A hyphen, an apostrophe or a line break does.
 - An accented letter matches whether it's stored as one character or two, and never matches the bare
-  letter.
+  letter, even beside a `*`. Any combining mark counts as an accent, and `?` matches a letter with all
+  of its accents.
 - A marker can't contain its own first character, so an opening that's never closed hides nothing.
 - A tab shows as ␉, other control characters likewise, and a text's own │ ▸ ◂ as ┆ ▹ ◃. Typing one of
   those writes what it stands for. A typed ↵ is CR LF in a file that has any, and otherwise LF.

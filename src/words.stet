@@ -1,5 +1,4 @@
 // What a word is, and which words a search asks for.
-import glob
 import unicode
 import ./reading { text_of }
 import ./span { Span }
@@ -58,15 +57,41 @@ fn is_pattern(text: Str) -> Bool {
   not text.is_empty() and text.char_list().all(each => each is '*' | '?' or is_word_char(each))
 }
 
+// A word or a pattern, in which each letter has its accents with it.
+type SearchKey = List<Text>
+
 pub type Query {
-  keys: List<Text>,
+  keys: List<SearchKey>,
   matches_case: Bool,
   answers: Map<List<Char>, Bool> = Map(),  // A corpus repeats its words, and normalizing is slow.
 }
 
 // An accented letter is the same whether it's stored as one character or as two.
-fn search_key(word: Str, matches_case: Bool) -> Text {
-  if matches_case { unicode.nfc(word) } else { unicode.nfc(unicode.fold_simple(unicode.nfd(word))) }
+fn search_key(word: Str, matches_case: Bool) -> SearchKey {
+  folded = if matches_case { copy word } else { unicode.fold_simple(unicode.nfd(word)) }
+  var letters = List<Text>()
+  for each in unicode.nfc(folded).chars {
+    if letters.is_empty() or not is_mark(each) { letters.push("") }
+    letters[letters.size - 1].push_char(each)
+  }
+
+  letters
+}
+
+fn fits(pattern: SearchKey, word: SearchKey) -> Bool {
+  // For each size, whether the pattern so far matches that many of the word's letters.
+  var matched = List.filled_by(word.size + 1, size => size == 0)
+  for part in pattern {
+    if part == "*" {
+      for size in 1..=word.size { matched[size] = matched[size] or matched[size - 1] }
+    } else {
+      for size in reverse 0..=word.size {
+        matched[size] = size > 0 and matched[size - 1] and (part == "?" or part == word[size - 1])
+      }
+    }
+  }
+
+  matched[word.size]
 }
 
 pub fn Query.new(patterns: [Pattern], matches_case: Bool) -> Query {
@@ -76,7 +101,7 @@ pub fn Query.new(patterns: [Pattern], matches_case: Bool) -> Query {
 fn Query.matches(edit self, word: [Char]) -> Bool {
   if @answers.get(word) is some(answer) { return answer }
   key = search_key(text_of(word), @matches_case)
-  answer = @keys.any(pattern => glob.matches_wildcard(pattern, key))
+  answer = @keys.any(pattern => fits(pattern, key))
   @answers[copy word] = answer
   answer
 }
