@@ -58,6 +58,15 @@ test "hidden files, sheets and what isn't text are left out" with scenarios {
   })
 }
 
+test "a sheet that has been sorted is left out too" with scenarios {
+  with_sagas(() => {
+    expect run_command("gather sagas konungr -o sagas/sheet").exit_code == 0
+    write_file("sagas/sheet", contents("sagas/sheet").lines().sorted().join("\n"))
+    expect run_command("gather sagas konungr -o sheet")
+      == CommandResult { stdout: "Gathered 3 occurrences from 2 texts into sheet.\n" }
+  })
+}
+
 test "gather never overwrites a file" with scenarios {
   with_sagas(() => {
     expect run_command("gather sagas konungr -o sagas/egla").exit_code == 2
