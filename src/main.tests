@@ -67,6 +67,22 @@ test "a sheet that has been sorted is left out too" with scenarios {
   })
 }
 
+test "no sheet that can be applied is gathered, however its lines were moved" (
+  places: [u8; 7],
+  has_bom: Bool,
+) with scenarios {
+  with_sagas(() => {
+    expect run_command("gather sagas konungr -o sagas/sheet").exit_code == 0
+    lines = (contents("sagas/sheet") + "\n").lines()
+    order = List.filled_by(lines.size, at => at).sorted_by(at => places[at])
+    moved = order.map(at => lines[at]).join(each("\n", "\r\n"))
+    write_file("sagas/sheet", if has_bom { "\u{feff}{moved}" } else { moved })
+    expect run_command("apply sagas sagas/sheet").exit_code == 0
+    expect run_command("gather sagas konungr -o sheet").exit_code == 0
+    expect rows("sheet").size == 3
+  })
+}
+
 test "gather never overwrites a file" with scenarios {
   with_sagas(() => {
     expect run_command("gather sagas konungr -o sagas/egla").exit_code == 2
