@@ -56,7 +56,7 @@ pub fn Corpus.each_text(self, visit: fn(Str, Str)) {
       continue
     }
 
-    if sheet.leading_id(text) is none { visit(entry.name, text) }
+    if not sheet.is_sheet(text) { visit(entry.name, text) }
   }
 }
 

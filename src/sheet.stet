@@ -77,9 +77,6 @@ pub Damage is Shown {
 
 fn heading_id(line: Str) -> Id? { Id.of(try line.trim().strip_prefix(heading)) }
 
-// Returns the id of the sheet that `text` begins as, or none if it's some other text.
-pub fn leading_id(text: Str) -> Id? { heading_id(text.trim_prefix("\u{feff}").cut('\n').0) }
-
 // The heading may be on any line, since the sheet may have been sorted.
 fn find_id(lines: [Str]) -> Id {
   ids = lines.filter_map(line => heading_id(line))
@@ -112,4 +109,12 @@ pub fn parse(text: Str) -> Edited {
 
   rows.sort_by(row => (row.number, row.excerpt[..]))
   Edited { id, rows }
+}
+
+// Whether the text begins as a sheet does, or is one whose lines have been moved. A text that only
+// quotes a sheet is neither.
+pub fn is_sheet(text: Str) -> Bool {
+  if heading_id(text.trim_prefix("\u{feff}").cut('\n').0) is not none { return true }
+  _ = parse(text) catch _ { return false }
+  true
 }

@@ -59,3 +59,8 @@ test "a sheet that was cut short gives only whole rows" {
   text = sample().first_bytes(each(0..130))
   expect (excerpts(text) catch _ { "" }) is "" | "Þá kom hann" | "Þá kom hann/kom"
 }
+
+test "a damaged sheet is still a sheet, and a text that quotes one isn't" {
+  expect is_sheet(sample() + "stray words")
+  expect not is_sheet("It looks like this:\n" + sample())
+}
