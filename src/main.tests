@@ -459,16 +459,18 @@ test "an editor that saves at any moment of an undo loses nothing, and is report
   })
 }
 
+// Leaves things as a crash just before the last step of a commit does.
+fn apply_and_crash() {
+  expect run_command("apply sagas sheet").exit_code == 0
+  for name in ["0", "1", "manifest"] {
+    saved = scenarios.read_file_bytes("sagas/.concord/commit-1/{name}") else panic("it's missing")
+    write_file("sagas/.concord/pending/{name}", saved)
+  }
+}
+
 test "recover says which text it couldn't restore" with scenarios {
   with_edited_sheet(() => {
-    expect run_command("apply sagas sheet").exit_code == 0
-
-    // This is how a crash just before the commit's last step leaves it.
-    for name in ["0", "1", "manifest"] {
-      saved = scenarios.read_file_bytes("sagas/.concord/commit-1/{name}") else panic("it's missing")
-      write_file("sagas/.concord/pending/{name}", saved)
-    }
-
+    apply_and_crash()
     write_file("sagas/egla", "later work")
     result = run_command("recover sagas")
     expect result.exit_code == 1
@@ -476,6 +478,19 @@ test "recover says which text it couldn't restore" with scenarios {
     expect sagas() == ("later work", njala)
     expect contents("sagas/.concord/rescued-1/0") == egla
     expect run_command("recover sagas") == CommandResult {}
+  })
+}
+
+test "any command exits with 1 if its recovery couldn't restore a text" with scenarios {
+  with_edited_sheet(() => {
+    write_file("sagas/laxdaela", "jarl")
+    expect run_command("gather sagas jarl -o other").exit_code == 0
+    replace_all("other", "jarl", "iarl")
+    apply_and_crash()
+    write_file("sagas/egla", "later work")
+    result = run_command(each("gather sagas jarl -o new", "apply sagas other"))
+    expect result.stderr.contains("egla has been changed since")
+    expect result.exit_code == 1
   })
 }
 
