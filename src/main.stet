@@ -44,6 +44,11 @@ table Outcome     | exit_code: u8 {
   failed          | 2
 }
 
+// The outcome of a command that has done its own job.
+fn finished(texts: Corpus) -> Outcome {
+  if texts.is_restored { :done } else { :needs_attention }
+}
+
 // A text is only changed through the journal. Other files are sheets, which replace nothing, and
 // their records.
 claim never uses files except [
@@ -85,7 +90,7 @@ fn run_gather(folder: Path, patterns: Patterns, options: Gather) -> Outcome {
   occurrences = found.row_count().with_noun("occurrence", "occurrences")
   sources = found.sources.size.with_noun("text", "texts")
   Console.print("Gathered {occurrences} from {sources} into {options.out.text()}.")
-  :done
+  finished(texts)
 }
 
 // Returns the name of the new sheet.
@@ -148,13 +153,14 @@ fn run_apply(folder: Path, sheet_path: Path, options: Apply) -> Outcome {
 
   for line in reviewed.edit_lines { Console.print(line) }
   Console.print(summary + ending)
-  if conflict_count == 0 { :done } else { :needs_attention }
+  if conflict_count == 0 { finished(texts) } else { :needs_attention }
 }
 
 fn run_undo(folder: Path, number: Int) -> Outcome {
-  if not Corpus.open(folder).undo(number) { return :needs_attention }
+  texts = Corpus.open(folder)
+  if not texts.undo(number) { return :needs_attention }
   Console.print("Undid commit {number}.")
-  :done
+  finished(texts)
 }
 
 fn run(command: Command) -> Outcome {
@@ -167,11 +173,7 @@ fn run(command: Command) -> Outcome {
     :gather(folder, patterns, options) => run_gather(folder.path(), patterns, options)
     :apply(folder, file, options) => run_apply(folder.path(), file.path(), options)
     :undo(folder, number) => run_undo(folder.path(), number)
-    :recover(folder) => if Corpus.open(folder.path()).is_restored {
-      :done
-    } else {
-      :needs_attention
-    }
+    :recover(folder) => finished(Corpus.open(folder.path()))
   }
 }
 
