@@ -7,7 +7,7 @@ expect_exit() {
   expected_code=$1
   shift
   code=0
-  "$PROGRAM" "$@" > out 2> err || code=$?
+  timeout 30 "$PROGRAM" "$@" > out 2> err || code=$?
   if [ "$code" != "$expected_code" ]; then
     echo "$*: expected exit code $expected_code, but got $code: $(cat out err)"
     exit 1
@@ -35,6 +35,9 @@ expect_exit 0 gather sagas konungr -o sheet
 expect_text out '6 occurrences from 5 texts'
 expect_text err 'skipped link'
 expect_text err 'skipped pipe'
+
+# A sheet can't be saved to a pipe.
+expect_exit 2 gather sagas konungr -o sagas/pipe
 
 # The rows of a file that's read-only, being written or now a link come back. The rest are applied.
 sed -i 's/konungr/konungur/g' sheet
