@@ -1,5 +1,6 @@
 // The command line.
 import cli
+import file_details
 import io
 import system
 import ./corpus { Corpus }
@@ -67,7 +68,8 @@ claim never uses files except [
 // A sheet that's already there may hold hours of work, so it's never replaced by another.
 fn save_sheet(path: Path, text: Str) {
   io.save_new(path, text) catch io.Error(e) {
-    if e.reason is not :exists or io.read(path) != text.bytes { fail e }
+    if e.reason is not :exists { fail e }
+    if file_details.open_regular_file(path).read_all() != text.bytes { fail e }
     io.sync_parent(path)
   }
 }
