@@ -1,8 +1,20 @@
 # Notes
 
 ## Open questions
+- **Should a row come back if its text has changed, and other passages read just like its excerpt?**
+  Taken as no: it goes to the passage that a comparison of the two versions pairs it with. That can
+  be the wrong one, with no warning. With `--context 0`, if the line with "Haraldr konungr" is deleted
+  and a like one is added, its edit can land on "Eiríkr konungr". Sending such rows back is safer, but
+  would return nearly all of a changed text's rows at that context.
+- **Does `<lb/>` with no space beside it end a word?** Taken as no, so konungr isn't found in
+  `Haraldr<lb/>konungr`. In TEI it usually does, unless it has `break="no"`.
+- **When one of two like words is deleted, which goes?** The sheet doesn't say, so it's the second.
+  `ok <lb/>ok fór` becomes `ok <lb/>fór` even if the first was meant. The row could come back instead.
+- **May one corpus be inside another?** It isn't refused, but each has its own lock and commits. After
+  a crash in one, a command on the other doesn't recover, and sees the unfinished commit.
 - **What does a line marker look like?** SPEC.md doesn't say. By default it's one of TEI's empty
-  elements `<lb/>`, `<cb/>` and `<pb/>`, with any attributes. `--marker` names other forms.
+  elements `<lb/>`, `<cb/>` and `<pb/>`, with any attributes. `--marker` names other forms. An empty
+  element whose name only begins so, such as `<lbl/>`, is hidden too. `<lb></lb>` is plain text.
 - **Is a word that's divided over two lines of the file one word?** Taken as no: `kon<lb/>ungr` is
   found as konungr, but not if a hyphen or a line break comes between the halves too.
 - **Does "recoverable" mean after a crash, or after a change of mind?** Both are provided.
@@ -51,7 +63,8 @@
 - Markers can't be added or removed from a sheet. Those in a deleted word stay. A row that types one
   comes back, and if edits form one between them, so do all of that text's edited rows.
 - If a text has changed since it was gathered, a row is still applied if its own excerpt is intact.
-  Otherwise it comes back showing the current text, with what was typed as a comment.
+  Otherwise it comes back showing the current text, with what was typed as a comment. So may a row
+  whose passage has been moved.
 - A row that does more than respell words also comes back if the spaces or punctuation beside such
   an edit have changed, or the next word has, even outside its excerpt.
 - Applying a sheet again doesn't repeat its edits, and doesn't replace its conflicts sheet.
@@ -59,7 +72,7 @@
 
 ### Committing
 - A changed file is a new file with the old one's permissions. Its other hard links keep the old text.
-- The corpus has to be on one file system.
+- The corpus has to be on one file system. A commit that would change a text on another is rolled back.
 - A commit's folder is private. So only the user who made a commit can undo it, or roll it back after
   a crash. Until they do that, other users' commands fail.
 - An undo is refused if an old version in `commit-N/` is missing or has changed, as it does when it's
