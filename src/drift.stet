@@ -3,6 +3,7 @@
 import ./edits { Edit, Patch }
 import ./markers
 import ./overlaps { joint }
+import ./passages { occurs_only_at }
 import ./plan { Plan, Proposal, Reason }
 import ./reading { Reading }
 import ./span { Span }
@@ -76,12 +77,22 @@ spec fn reads_the_same(earlier: [Char], excerpt: Span, current: [Char], place: S
     and current[place.start..place.end] == earlier[excerpt.start..excerpt.end]
 }
 
-// Whether the edit is inside the excerpt, or if the text has changed, inside a passage that reads
-// just as the excerpt did.
+// Whether the excerpt's passage occurs once in each version, and `place` is the excerpt's part of
+// it.
+spec fn is_the_one_place(earlier: [Char], excerpt: Span, current: [Char], place: Span) -> Bool {
+  if not reads_the_same(earlier, excerpt, current, place) { return false }
+  passage = passages.around(earlier, excerpt)
+  wanted = earlier.slice(passage.start, passage.end) else return false
+  occurs_only_at(earlier, wanted, passage.start)
+    and occurs_only_at(current, wanted, passage.start + place.start - excerpt.start)
+}
+
+// Whether the edit is inside the excerpt, or if the text reads differently now, inside the one
+// place that can be the excerpt.
 pub spec fn was_shown(change: Edit, excerpt: Span, gathered: Reading, current: Reading) -> Bool {
-  if current == gathered { return excerpt.covers(change.span) }
+  if current.chars == gathered.chars { return excerpt.covers(change.span) }
   any place: Span {
-    place.covers(change.span) and reads_the_same(gathered.chars, excerpt, current.chars, place)
+    place.covers(change.span) and is_the_one_place(gathered.chars, excerpt, current.chars, place)
   }
 }
 

@@ -159,3 +159,106 @@ test "whatever has become of the text, any one row that comes back is accepted w
     expect text_of(again.made.chars).contains(text_of(wanted))
   }
 }
+
+// A word of a text, and what follows it. There are so few that passages often read alike.
+table Term | word: Str | gap: Str {
+  ok       | "ok"      | " "
+  ok_comma | "ok"      | ", "
+  tok      | "tok"     | " "
+  okkr     | "okkr"    | "\n"
+}
+
+type Terms = List<Term> where 1 <= it.size <= 9
+type Order = List<u8> where 1 <= it.size <= 5
+
+// Puts a text together from some of the pieces, which may be used again.
+fn arranged(pieces: [Terms; 3], order: Order) -> List<Term> {
+  order.flat_map(choice => copy pieces[choice % 3])
+}
+
+// Writes out the terms, with "jarl" for the word at `respelled`.
+fn written(terms: [Term], respelled: Int? = none) -> Text {
+  List
+    .filled_by(terms.size, at => {
+      "{if at == respelled { "jarl" } else { terms[at].word }}{terms[at].gap}"
+    })
+    .join("")
+}
+
+fn without_last_gap(terms: [Term], respelled: Int? = none) -> Text {
+  written(terms, respelled).trim_chars(ascii_set(", \n"))
+}
+
+fn places_of(passage: [Term], text: [Term]) -> List<Int> {
+  List.filled_by(text.size, at => at).filter(at => {
+    text.slice(at, at + passage.size) is some(found)
+      and without_last_gap(found) == without_last_gap(passage)
+  })
+}
+
+// The model here counts in words and not characters, and shares no code with the program.
+test "in a changed text, a row is made at the one place that reads as its passage, or comes back" (
+  pieces: [Terms; 3],
+  order_then: Order,
+  order_now: Order,
+  choice: u8,
+) {
+  (gathered, current) = (arranged(pieces, order_then), arranged(pieces, order_now))
+  at = Int(choice) % gathered.size
+  context = each(0, 1, 4)
+  (first, last) = (max(at - context, 0), min(at + context, gathered.size - 1))
+  var start = first, end = last + 1
+  while end - start < min(7, gathered.size) {
+    (start, end) = (max(start - 1, 0), min(end + 1, gathered.size))
+  }
+
+  then = places_of(gathered[start..end], gathered)
+  now = places_of(gathered[start..end], current)
+  typed = without_last_gap(gathered[first..last + 1], at - first)
+  (made, returned) = outcome(written(gathered), "|{written(current)}", [(first, last, typed)])
+  reasons = returned.map(each => copy each.cut(':').0)
+  if current == gathered {
+    expect (made, reasons) == ("|{written(current, at)}", [])
+  } else if then.size == 1 and now is [place] {
+    expect (made, reasons) == ("|{written(current, place + at - start)}", [])
+  } else {
+    expect made == "|{written(current)}"
+    expect reasons == [if then.size > 1 or now.size > 1 { "look_alike" } else { "source_changed" }]
+  }
+}
+
+// A clause of a law. Only its two labels are sure to tell it from the others.
+data Clause { is_kings: Bool, is_raised: Bool, rank: u8, is_repealed: Bool }
+
+type Clauses = List<Clause> where 1 <= it.size <= 4
+
+fn Clause.text(self, number: Int) -> Text {
+  payee = if @is_kings { "konungi" } else { "jarli" }
+  fine = if @is_raised { "tólf" } else { "þrjár" }
+  "Um{number} skal hann gjalda {payee} {fine} merkr silfrs at lögum fyrir{number}.\n"
+}
+
+// The law once its clauses have been sorted by rank, and some of them dropped.
+fn revised(law: [Clause]) -> Text {
+  order = List.filled_by(law.size, at => at).sorted_by(at => law[at].rank)
+  order.filter(at => not law[at].is_repealed).map(at => law[at].text(at)).join("")
+}
+
+test "however clauses are moved, an edit is made once in its own clause, or its row comes back" (
+  law: Clauses,
+  choice: u8,
+) {
+  mine = Int(choice) % law.size
+  var amended = law
+  amended[mine].is_raised = not law[mine].is_raised
+  gathered = List.filled_by(law.size, at => law[at].text(at)).join("")
+  context = each(0, 4)
+  typed = amended[mine].text(mine).words().list()[5 - context..6 + context].join(" ")
+  row = (11 * mine + 5 - context, 11 * mine + 5 + context, typed)
+
+  was_applied = each(true, false)
+  current = revised(if was_applied { amended } else { law })
+  (made, returned) = outcome(gathered, current, [row])
+  expect made == if returned.is_empty() { revised(amended) } else { current }
+  if law[mine].is_repealed { expect returned.size == 1 }
+}
