@@ -1,11 +1,11 @@
 # Notes
 
 ## Open questions
-- **Should a row come back if its text has changed, and other passages read just like its excerpt?**
-  Taken as no: it goes to the passage that a comparison of the two versions pairs it with. That can
-  be the wrong one, with no warning. With `--context 0`, if the line with "Haraldr konungr" is deleted
-  and a like one is added, its edit can land on "Eiríkr konungr". Sending such rows back is safer, but
-  would return nearly all of a changed text's rows at that context.
+- **Has a row's edit "already been made" if a word near it has changed too?** Taken as yes, if the
+  edited excerpt stands in its old place among seven unchanged words, or in an unchanged beginning or
+  ending of the text, and that stretch reads like no other. So if "Haraldr konungr" becomes "Eiríkr
+  gramr" where it stands, a row that asks for gramr with `--context 0` counts as made. Where it can't
+  be told, as when two like clauses are swapped after an apply, the row comes back.
 - **Does `<lb/>` with no space beside it end a word?** Taken as no, so konungr isn't found in
   `Haraldr<lb/>konungr`. In TEI it usually does, unless it has `break="no"`.
 - **When one of two like words is deleted, which goes?** The sheet doesn't say, so it's the second.
@@ -30,6 +30,8 @@
 4. Every byte outside my accepted edits stays as it was, and so does every line marker.
 5. My accepted edits reach all of their texts or none, even if the machine dies halfway.
 6. What somebody else wrote in a text after I gathered my sheet is never lost.
+7. In a changed text, my edit goes only to the one passage that reads as mine did.
+8. Every row that I edited is made, was made already, or comes back.
 
 ## Other rules
 
@@ -62,9 +64,14 @@
   one of them shows both places, since that may be one addition. To get both, put them in one row.
 - Markers can't be added or removed from a sheet. Those in a deleted word stay. A row that types one
   comes back, and if edits form one between them, so do all of that text's edited rows.
-- If a text has changed since it was gathered, a row is still applied if its own excerpt is intact.
-  Otherwise it comes back showing the current text, with what was typed as a comment. So may a row
-  whose passage has been moved.
+- A row follows its passage wherever in its text that has been moved. One that can't be followed comes
+  back showing the current text at about its old place, with what was typed as a comment.
+- If a row's passage occurs more than once in either version, the reason given is that it can't be
+  told from another. A row that's also contradicted, or types a marker, gives that reason instead.
+- A row comes back if its passage is found, but its edit also seems to have been made in its old place.
+- If two rows make the same edit, and their passages are now apart because the words that they share
+  have been written twice, both come back. Otherwise the edit would be made twice (rule 1).
+- A change to a text's line endings alone doesn't count as a change, since a sheet shows both as ↵.
 - A row that does more than respell words also comes back if the spaces or punctuation beside such
   an edit have changed, or the next word has, even outside its excerpt.
 - Applying a sheet again doesn't repeat its edits, and doesn't replace its conflicts sheet.

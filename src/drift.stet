@@ -2,8 +2,8 @@
 // sheet, or because this sheet was applied before.
 import ./edits { Edit, Patch }
 import ./markers
-import ./overlaps { joint }
-import ./passages { occurs_only_at }
+import ./overlaps { Request, find_sites, joint }
+import ./passages { Index, occurs_at, occurs_only_at }
 import ./plan { Plan, Proposal, Reason }
 import ./reading { Reading }
 import ./span { Span }
@@ -41,33 +41,73 @@ fn Drift.touches(self, passage: Span) -> Bool {
   next < @disturbed.size and @disturbed[next].start <= passage.end
 }
 
-// Whether a row still means what it did. Text may have been added right beside its excerpt, unless
+// Whether a row's excerpt seems to be as it was. Text may have been added right beside it, unless
 // that's in the vicinity of one of its edits.
 fn Drift.spares(self, excerpt: Span, nearby: [Span]) -> Bool {
   not @enters(excerpt) and nearby.all(vicinity => not @touches(vicinity))
 }
 
+// Returns the unchanged stretches that a comparison can't have mixed up with others. Each occurs
+// only once, and is as long as a passage or else is at the same end of both versions.
+fn Drift.landmarks(self, earlier: Index) -> List<Span> {
+  var found = List<Span>()
+  for next in 0..=@disturbed.size {
+    stretch = Span {
+      start: @disturbed.get(next - 1)?.end else 0,
+      end: @disturbed.get(next)?.start else earlier.chars.size,
+    }
+
+    kept = earlier.chars[stretch.start..stretch.end]
+    is_anchored = next == 0 or next == @disturbed.size or passages.is_long_enough(kept)
+    if is_anchored and earlier.search(kept) is :once(_) { found.push(stretch) }
+  }
+
+  found
+}
+
 // Returns, for each of a row's edits that does more than respell a word, the stretch that shows
 // whether it has been made. That may go past the excerpt, since a comparison of two versions can
 // put such an edit anywhere among the gaps beside it, and the words that are like its own.
-fn vicinities(text: [Char], proposal: Proposal) -> List<Span> {
-  edits.between(text, proposal.excerpt, proposal.wanted).filter_map(change => {
+fn vicinities(text: [Char], changes: [Edit]) -> List<Span> {
+  changes.filter_map(change => {
     if change.is_respelling { return none }
     own = words.tokens(text[change.span.start..change.span.end]) + words.tokens(change.text)
     words.spread(text, change.reach, over: own)
   })
 }
 
-// Returns the place at `start` that reads just as the excerpt did, if there is one. Because of this
-// check, a mistake in following the text can't put an edit on words that the row didn't show.
-fn same_passage(earlier: [Char], excerpt: Span, current: [Char], start: Size) -> Span? {
-  claim if result is some(place) { reads_the_same(earlier, excerpt, current, place) }
+// What has become of a row in a text that has changed.
+type Fate = found(Span) | already_made | lost(Reason)
 
-  place = Span { start, end: start + excerpt.size() }
-  if current.slice(place.start, place.end) == earlier[excerpt.start..excerpt.end] {
-    place
-  } else {
-    none
+// Whether a vicinity, with the word or the end of the text on each side of it, is found this much
+// further on in the current version.
+fn has_moved_by(shift: Int, earlier: [Char], vicinity: Span, current: [Char]) -> Bool {
+  wide = words.with_neighbors(earlier, vicinity)
+  occurs_at(current, earlier[wide.start..wide.end], wide.start + shift)
+    and (vicinity.start > 0 or shift == 0)
+    and (vicinity.end < earlier.size or earlier.size + shift == current.size)
+}
+
+// Returns where an excerpt is now, if its passage occurs once in each version, and the vicinities
+// of its edits have gone with it.
+fn follow(earlier: Index, excerpt: Span, nearby: [Span], current: Index) -> Fate {
+  claim if result is :found(place) {
+    is_the_one_place(earlier.chars, excerpt, current.chars, place)
+  }
+
+  passage = passages.around(earlier.chars, excerpt)
+  wanted = earlier.chars[passage.start..passage.end]
+  match (earlier.search(wanted), current.search(wanted)) {
+    (:often, _) | (_, :often) => :lost(:look_alike)
+    (:once(was), :once(start)) if was == passage.start => {
+      shift = start - was
+      if nearby.all(vicinity => has_moved_by(shift, earlier.chars, vicinity, current.chars)) {
+        :found(Span { start: excerpt.start + shift, end: excerpt.end + shift })
+      } else {
+        :lost(:source_changed)
+      }
+    }
+    else => :lost(:source_changed)
   }
 }
 
@@ -96,8 +136,100 @@ pub spec fn was_shown(change: Edit, excerpt: Span, gathered: Reading, current: R
   }
 }
 
+// A text as it was gathered, as the sheet would have left that, and as it is.
+data Versions {
+  gathered: Index,
+  applied: Index,
+  current: Index,
+  accepted: read Patch,
+  since_gathered: Drift,
+  since_applied: Drift,
+  landmarks: List<Span>,  // of `since_applied`
+}
+
+fn Versions.new(gathered: [Char], intended: Plan, current: [Char]) -> Versions {
+  claim result.gathered.chars == gathered and result.current.chars == current
+
+  applied = Index(intended.made.chars)
+  since_applied = Drift(applied.chars, current)
+  landmarks = since_applied.landmarks(applied)
+  Versions {
+    gathered: Index(gathered),
+    applied,
+    current: Index(current),
+    accepted: intended.accepted,
+    since_gathered: Drift(gathered, current),
+    since_applied,
+    landmarks,
+  }
+}
+
+// Whether a row's edits seem to have been made where its excerpt was.
+fn Versions.shows_made(self, excerpt: Span, nearby: [Span]) -> Bool {
+  if_made = @accepted.follow(joint(nearby + [excerpt])).after
+  next = @landmarks.partition_point(stretch => stretch.end < if_made.end)
+  not @since_applied.touches(if_made)
+    and @landmarks.get(next) is some(stretch)
+    and stretch.start <= if_made.start
+}
+
+// Whether the passage that a row's edits would make is new to the text, wherever it may be.
+fn Versions.has_gained(self, excerpt: Span, nearby: [Span]) -> Bool {
+  if_made = @accepted.follow(excerpt).after
+  passage = passages.around(@applied.chars, if_made)
+  follow(@applied, if_made, nearby.map(each => @accepted.follow(each).after), @current) is :found(_)
+    and @gathered.search(@applied.chars[passage.start..passage.end]) is :nowhere
+}
+
+// A comparison of two versions may pair an excerpt with its look-alike, so it never decides where
+// an edit goes. It only helps to tell whether one has been made. If the signs disagree, the row is
+// lost.
+fn Versions.fate_of(self, row: Request) -> Fate {
+  claim if result is :found(place) {
+    is_the_one_place(@gathered.chars, row.excerpt, @current.chars, place)
+  }
+
+  nearby = vicinities(@gathered.chars, row.changes)
+  fate = follow(@gathered, row.excerpt, nearby, @current)
+  if row.is_held { return fate }
+
+  seems_made = @shows_made(row.excerpt, nearby)
+  match fate {
+    :lost(_) if seems_made and not @since_gathered.spares(row.excerpt, nearby) => :already_made
+    :lost(:source_changed) if @has_gained(row.excerpt, nearby) => :already_made
+    :found(_) if seems_made => :lost(:source_changed)
+    else => fate
+  }
+}
+
+// If the words that two rows share have been written out twice, the rows may be found apart. This
+// marks those, since an edit that they both make would then be made twice.
+fn find_parted(rows: [Request], fates: [Fate]) -> List<Bool> {
+  proved require every row in rows { row.is_well_formed() }
+
+  var is_parted = List.filled(rows.size, false)
+  for site in find_sites(rows) {
+    placed = site.shares.map(share => share.row).filter(row => fates[row] is not :lost(_))
+    shifts = placed.map(row => if fates[row] is :found(place) {
+      place.start - rows[row].excerpt.start
+    } else {
+      none
+    })
+
+    if shifts.all(shift => shift == shifts[0]) { continue }
+    for row in placed { is_parted[row] = true }
+  }
+
+  is_parted
+}
+
 // Turns a row into one that asks for nothing, and comes back showing what's there now.
-fn displaced(proposal: Proposal, place: Span, current: [Char], reason: Reason) -> Proposal {
+fn displaced(proposal: Proposal, patch: Patch, current: [Char], reason: Reason) -> Proposal {
+  place = Span {
+    start: patch.position(proposal.excerpt.start),
+    end: patch.position(proposal.excerpt.end),
+  }
+
   excerpt = words.widen(current, place)
   wanted = copy current[excerpt.start..excerpt.end]
   Proposal { excerpt, wanted, held: reason, unplaced: proposal.wanted }
@@ -131,34 +263,41 @@ pub fn settle(
     return Plan { made: current, accepted: Patch([]), conflicts: intended.conflicts }
   }
 
-  since_gathered = Drift(gathered.chars, current.chars)
-  since_applied = Drift(intended.made.chars, current.chars)
+  held = intended.conflicts.map(conflict => conflict?.reason)
+  if current.chars == gathered.chars {
+    return plan.settle(
+      current,
+      List.filled_by(proposals.size, row => Proposal { ..proposals[row], held: held[row] }),
+      forms,
+    )
+  }
+
+  versions = Versions(gathered.chars, intended, current.chars)
+  rows = plan.requests_for(gathered, proposals, held)
+  fates = rows.map(row => versions.fate_of(row))
+  is_parted = find_parted(rows, fates)
   var relocated = List<Proposal>()
   for row, proposal in proposals {
     invariant every moved in relocated {
       moved.held is not none or any at, each in proposals {
-        reads_the_same(gathered.chars, each.excerpt, current.chars, moved.excerpt)
+        is_the_one_place(gathered.chars, each.excerpt, current.chars, moved.excerpt)
           and intended.conflicts[at] is none
       }
     }
 
-    held = intended.conflicts[row]?.reason
-    start = since_gathered.patch.position(proposal.excerpt.start)
-    nearby = vicinities(gathered.chars, proposal)
-    intact = if since_gathered.spares(proposal.excerpt, nearby) {
-      same_passage(gathered.chars, proposal.excerpt, current.chars, start)
-    } else {
-      none
+    reason: Reason = match fates[row] {
+      :already_made => continue
+      :lost(why) => why
+      :found(_) if is_parted[row] => :source_changed
+      :found(place) => {
+        relocated.push(Proposal { excerpt: place, wanted: proposal.wanted, held: held[row] })
+        continue
+      }
     }
 
-    if_made = intended.accepted.follow(joint(nearby + [proposal.excerpt])).after
-    is_as_wanted = held is none and not since_applied.touches(if_made)
-    if (intact is not none) == is_as_wanted {
-      place = Span { start, end: since_gathered.patch.position(proposal.excerpt.end) }
-      relocated.push(displaced(proposal, place, current.chars, held else :source_changed))
-    } else if intact is some(place) {
-      relocated.push(Proposal { excerpt: place, wanted: proposal.wanted, held })
-    }
+    relocated.push(
+      displaced(proposal, versions.since_gathered.patch, current.chars, held[row] else reason)
+    )
   }
 
   plan.settle(current, relocated, forms)

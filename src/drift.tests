@@ -30,8 +30,10 @@ test "a row follows its passage" {
 }
 
 test "a row whose passage has changed comes back as it reads now" {
+  expect outcome("a b c d e f g h i", "a bee c d e f g h i", [(0, 1, "A b"), (8, 8, "I")])
+    == ("a bee c d e f g h I", ["source_changed: a bee"])
   expect outcome("a b c d", "a bee c d", [(0, 1, "A b"), (3, 3, "D")])
-    == ("a bee c D", ["source_changed: a bee"])
+    == ("a bee c d", ["source_changed: a bee", "source_changed: d"])
   expect outcome("a b", "", [(0, 1, "A b")]) == ("", ["source_changed: "])
 }
 
@@ -41,7 +43,9 @@ test "a row isn't placed in one of two copies of its passage by guessing" {
 
 test "a row doesn't win because its rival's passage has changed" {
   expect outcome("a b c", "A b c", [(0, 1, "a x"), (1, 2, "y c")])
-    == ("A b c", ["contested: A b", "contested: y c"])
+    == ("A b c", ["contested: A b", "contested: b c"])
+  expect outcome("a b c d e f g h", "A b c d e f g h", [(0, 4, "a b c d x"), (4, 4, "y")])
+    == ("A b c d e f g h", ["contested: A b c d e", "contested: y"])
 }
 
 test "a row comes back if it can't be told whether its edit has been made" {
@@ -62,6 +66,46 @@ test "rows that are applied again bring back only their conflicts" {
 test "an edit that has been made isn't made again" {
   expect outcome("a b c d", "a b x c d", [(0, 1, "a b x")]) == ("a b x c d", [])
   expect outcome("a b c d", "a b x c D", [(0, 1, "a b x")]) == ("a b x c D", [])
+}
+
+test "a row follows a passage that has been moved, and is seen to have been made there" {
+  (mine, other) = ("a b c d e f g h", "p q r s t u v w x y z")
+  (shown, typed) = each(((3, 3), "D"), ((3, 3), "d d"), ((2, 4), "c e"))
+  rows: List<(Size, Size, Text)> = [(shown.0, shown.1, typed)]
+  made = "{other}. {outcome(mine, mine, rows).0}."
+  expect outcome("{mine}. {other}.", "{other}. {mine}.", rows) == (made, [])
+  expect outcome("{mine}. {other}.", made, rows) == (made, [])
+}
+
+test "a row that has been made stays so when a word near it changes" {
+  current = "A b c d E f g h i j k l M"
+  expect outcome("a b c d e f g h i j k l m", current, [(4, 4, "E")]) == (current, [])
+  beside = "A b c x E f g h i j k l M"
+  expect outcome("a b c d e f g h i j k l m", beside, [(4, 4, "E")]) == (beside, [])
+}
+
+test "a second apply doesn't bring back a row because the next one came back" {
+  rows: List<(Size, Size, Text)> = [(3, 3, "D"), (5, 5, "F")]
+  once = outcome("a b c d e f g h i", "a b c d e f g x i", rows)
+  expect once == ("a b c D e f g x i", ["source_changed: f"])
+  expect outcome("a b c d e f g h i", once.0, rows) == once
+}
+
+test "a second apply doesn't edit a passage that the first one made" {
+  (gathered, once) = ("a b c d e f g. a b c x e f g.", "So a b c x e f g. a b c d e f g.")
+  rows: List<(Size, Size, Text)> = [(3, 3, "x"), (10, 10, "d")]
+  expect outcome(gathered, "So {gathered}", rows) == (once, [])
+  expect outcome(gathered, once, rows).0 == once
+}
+
+test "an edit in two rows isn't made twice if the words that they share have been doubled" {
+  rows: List<(Size, Size, Text)> = [(0, 6, "a b c d e F g"), (4, 10, "e F g h i j k")]
+  current = "a b c d e f g, ok e f g h i j k"
+  (made, returned) = outcome("a b c d e f g h i j k", current, rows)
+  expect (made, returned.size) == (current, 2)
+
+  half_made = "a b c d e F g, ok e f g h i j k"
+  expect outcome("a b c d e f g h i j k", half_made, rows).0 == half_made
 }
 
 test "a word that was added beside an excerpt isn't added again once the lines are rewrapped" {

@@ -78,10 +78,16 @@ fn Saga.is_renumbered(self, line: Int) -> Bool {
 // The first and last lines that a row's excerpt is on.
 fn Saga.lines_of(self, row: Int) -> (Int, Int) { (max(row - 1, 0), min(row + 2, @size())) }
 
-// Whether somebody else has changed the row's excerpt.
+// Whether somebody else has changed the row's passage. The text's words are counted from 0, so the
+// number of each line is an even one.
 fn Saga.is_disturbed(self, row: Int) -> Bool {
-  (first, last) = @lines_of(row)
-  any line in first..=last { @is_renumbered(line) }
+  (first_line, last_line) = @lines_of(row)
+  var first = 2 * first_line, last = 2 * last_line
+  while last - first + 1 < min(7, 2 * @size() + 1) {
+    (first, last) = (max(first - 1, 0), min(last + 1, 2 * @size()))
+  }
+
+  any line in 0..=@size() { first <= 2 * line <= last and @is_renumbered(line) }
 }
 
 fn Saga.edited_rows(self) -> List<Int> {

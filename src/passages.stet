@@ -2,12 +2,16 @@
 import ./span { Span }
 import ./words { is_word_at }
 
-pub const least_words = 7
+const least_words = 7
+
+pub fn is_long_enough(stretch: [Char]) -> Bool { words.find(stretch).size >= least_words }
 
 // Returns the passage of the row with this excerpt.
 pub fn around(text: [Char], excerpt: Span) -> Span {
+  claim result.covers(excerpt)
+
   var passage = excerpt
-  while words.find(text[passage.start..passage.end]).size < least_words {
+  while not is_long_enough(text[passage.start..passage.end]) {
     wider = words.with_neighbors(text, passage)
     if wider == passage { break }
     passage = wider
@@ -48,47 +52,38 @@ fn word_starts(text: [Char]) -> List<Size> {
   found
 }
 
-fn word_from(text: [Char], start: Size) -> [Char] {
-  claim text.slice(start, start + result.size) == result
-  claim every at in start..start + result.size { is_word_at(text, at) }
-  claim not is_word_at(text, start + result.size)
+// Every whole passage has this many characters, even if its words are single letters.
+const key_size = 2 * least_words - 1
 
-  rest = text[start..]
-  rest[..rest.find_where(each => not words.is_word_char(each)) else rest.size]
+// Returns a hash of the characters that begin here, or none if too few are left.
+fn key_at(text: [Char], start: Size) -> u64? { hash_of(try text.slice(start, start + key_size)) }
+
+fn hash_of(chars: [Char]) -> u64 {
+  var hash: u64 = 0
+  for each in chars { hash = hash *% 65_599 +% u64(Int(each)) }
+  hash
 }
 
-// Wherever `wanted` occurs, each of its words is a whole word of the text.
-proof fn has_its_words(text: [Char], wanted: [Char], at: Int, offset: Size) {
-  require 0 <= at <= text.size and occurs_at(text, wanted, at)
-  require offset < wanted.size and starts_word(wanted, offset)
-  claim at + offset < text.size and starts_word(text, at + offset)
-  claim word_from(text, at + offset) == word_from(wanted, offset)
-
-  spec ours = word_from(wanted, offset)
-  spec theirs = word_from(text, at + offset)
-  prove every i in 0..wanted.size { is_word_at(text, at + i) == is_word_at(wanted, i) }
-  prove not is_word_at(text, at + offset + ours.size)
-  prove theirs.size <= ours.size
-  prove theirs.size == ours.size
-}
-
-// A text, and where each of its words is, so that a search needn't read all of it.
-pub type Index { pub readonly chars: [Char], starts: Map<List<Char>, List<Size>> }
+// A text, with the start of each word filed under its key, so that a search needn't read all of it.
+pub type Index { pub readonly chars: [Char], starts: Map<u64, List<Size>> }
   claim every at in 0..@chars.size {
-    if starts_word(@chars, at) {
-      @starts.get(word_from(@chars, at)) is some(found) and found.has(at)
+    if starts_word(@chars, at) and key_at(@chars, at) is some(key) {
+      @starts.get(key) is some(found) and found.has(at)
     }
   }
 
 pub fn Index.new(chars: [Char]) -> Index {
   claim result.chars == chars
 
-  var starts = Map<List<Char>, List<Size>>()
-  for at in word_starts(chars) { starts.get_or_insert(word_from(chars, at), []).push(at) }
+  var starts = Map<u64, List<Size>>()
+  for at in word_starts(chars) {
+    if key_at(chars, at) is some(key) { starts.get_or_insert(key, []).push(at) }
+  }
+
   Index { chars, starts }
 }
 
-fn Index.starts_of(self, word: [Char]) -> [Size] { @starts.get(word) else return [] }
+fn Index.starts_for(self, key: u64) -> [Size] { @starts.get(key) else return [] }
 
 pub type Occurs = nowhere | once(Size) | often
 
@@ -120,15 +115,9 @@ fn search_among(text: [Char], wanted: [Char], offset: Size, positions: [Size]) -
 pub fn Index.search(self, wanted: [Char]) -> Occurs {
   claim is_true_of(result, @chars, wanted)
 
-  rarest = word_starts(wanted).min_by(at => @starts_of(word_from(wanted, at)).size)
+  keys = word_starts(wanted).filter_map(at => (at, try key_at(wanted, at)))
+  (offset, rarest) = keys.min_by(((_, key)) => @starts_for(key).size)
     else return search_among(@chars, wanted, 0, List.filled_by(@chars.size + 1, at => at))
 
-  positions = @starts_of(word_from(wanted, rarest))
-  prove every at in 0..=@chars.size {
-    if occurs_at(@chars, wanted, at) { positions.has(at + rarest) }
-  } by {
-    has_its_words(@chars, wanted, at, rarest)
-  }
-
-  search_among(@chars, wanted, rarest, positions)
+  search_among(@chars, wanted, offset, @starts_for(rarest))
 }

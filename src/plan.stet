@@ -13,6 +13,7 @@ pub table Reason | explanation: Str {
   contested      | "Another row changes this passage differently."
   makes_marker   | "What was typed would be read as a line marker, or as part of one."
   source_changed | "This passage has changed since it was gathered."
+  look_alike     | "This passage can't be told from another that reads alike."
   missing        | "The file is gone, or is no longer UTF-8 text. Restore it, and apply this again."
   protected      | "You may not change the file. Once you may, apply this again."
   in_use         | "Another program is writing to the file. Once it's done, apply this again."
@@ -89,7 +90,7 @@ fn hindrance(source: Reading, proposal: Proposal, forms: [markers.Form]) -> Reas
   proposal.held else if adds_marker(source, proposal, forms) { Reason.makes_marker } else { none }
 }
 
-fn requests_for(source: Reading, proposals: [Proposal], held: [Reason?]) -> List<Request> {
+pub fn requests_for(source: Reading, proposals: [Proposal], held: [Reason?]) -> List<Request> {
   claim result.size == proposals.size
   claim every row, request in result {
     request.is_well_formed()

@@ -134,9 +134,14 @@ pub fn widen(text: [Char], span: Span) -> Span {
 
 // Widens a span of whole tokens by a word on each side that has one.
 pub fn with_neighbors(text: [Char], span: Span) -> Span {
+  claim result.covers(span)
+
   before = text[..span.start].find_last_where(each => is_word_char(each))
   after = text[span.end..].find_where(each => is_word_char(each))
-  widen(text, Span { start: before else span.start, end: span.end + (after.map(at => at + 1) else 0) })
+  widen(text, Span {
+    start: before else span.start,
+    end: span.end + (after.map(at => at + 1) else 0),
+  })
 }
 
 // Widens a span of whole tokens until it meets a word that isn't one of `over`, or else reaches the
@@ -158,4 +163,6 @@ pub fn spread(text: [Char], span: Span, over: [[Char]]) -> Span {
   Span { start, end }
 }
 
-pub fn is_word_at(text: [Char], at: Int) -> Bool { text.get(at) is some(found) and is_word_char(found) }
+pub fn is_word_at(text: [Char], at: Int) -> Bool {
+  text.get(at) is some(found) and is_word_char(found)
+}

@@ -77,3 +77,12 @@ write([f"Upphaf.\n{text}Endir.\n" for text in original])
 run("apply", "sagas", "sheet")
 drifted = [f"Upphaf.\n{text}Endir.\n" for text in wanted]
 assert read() == drifted
+
+# The halves of every text change places. Only rows whose passages were cut in two come back.
+cuts = [text.index(".\n", len(text) // 2) + 2 for text in original]
+swapped = [f"{text[cut:]}\n{text[:cut]}" for text, cut in zip(original, cuts)]
+write(swapped)
+run("apply", "sagas", "sheet", "--conflicts", "again", expected=1)
+assert [respelled(text) for text in read()] == [respelled(text) for text in swapped]
+returned = Path("again").read_bytes().count(b"# You wrote")
+assert sum(len(re.findall(r"kon(<lb[^>]*>)?ungr", text)) for text in read()) <= returned < TEXTS
