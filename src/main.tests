@@ -601,6 +601,36 @@ test "any command exits with 1 if its recovery couldn't restore a text" with sce
   })
 }
 
+test "work in a subfolder doesn't make half a commit permanent" with scenarios {
+  with_edited_sheet(() => {
+    longer = njala + "Síðan fór jarl heim ok sat þar um vetrinn."
+    write_file("sagas/more/njala", longer)
+    expect run_command("gather sagas/more vetrinn -o other").exit_code == 0
+    replace_all("other", "vetrinn", "sumarit")
+    apply_and_crash()
+    refusal = run_command("apply sagas/more other")
+    expect run_command("recover sagas").exit_code == 0
+    expect sagas() == (egla, longer)
+    expect refusal == CommandResult {
+      exit_code: 2,
+      stderr: "concord: /here/sagas has an unfinished commit. Run `concord recover` on it first\n",
+    }
+
+    expect run_command("apply sagas/more other").exit_code == 0
+  })
+}
+
+test "gather is refused if a folder above or inside has an unfinished commit" with scenarios {
+  with_sagas(() => {
+    (corpus, crashed) = each(("sagas/more", "sagas"), ("sagas", "sagas/more"))
+    write_file("{crashed}/.concord/pending/0", njala)
+    result = run_command("gather {corpus} konungr -o sheet")
+    expect (result.exit_code, result.stdout) == (2, "")
+    expect result.stderr.contains("{crashed} has an unfinished commit. Run `concord recover`")
+    expect read_file("sheet") is none
+  })
+}
+
 // What a row does to one word.
 table Opinion | ending: Str {
   keep        | ""
