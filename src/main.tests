@@ -566,13 +566,17 @@ test "an editor that saves at any moment of an undo loses nothing, and is report
   })
 }
 
-// Leaves things as a crash just before the last step of a commit does.
+// Leaves things as a crash just before the last step of this commit does.
+fn interrupt(corpus: Str, commit: Int) {
+  for name in ["0", "1", "2", "3", "manifest"] {
+    saved = scenarios.read_file_bytes("{corpus}/.concord/commit-{commit}/{name}") else continue
+    write_file("{corpus}/.concord/pending/{name}", saved)
+  }
+}
+
 fn apply_and_crash() {
   expect run_command("apply sagas sheet").exit_code == 0
-  for name in ["0", "1", "manifest"] {
-    saved = scenarios.read_file_bytes("sagas/.concord/commit-1/{name}") else panic("it's missing")
-    write_file("sagas/.concord/pending/{name}", saved)
-  }
+  interrupt("sagas", commit: 1)
 }
 
 test "recover says which text it couldn't restore" with scenarios {
@@ -628,6 +632,80 @@ test "gather is refused if a folder above or inside has an unfinished commit" wi
     expect (result.exit_code, result.stdout) == (2, "")
     expect result.stderr.contains("{crashed} has an unfinished commit. Run `concord recover`")
     expect read_file("sheet") is none
+  })
+}
+
+// Each of these is a corpus, with a text of its own.
+const nested: List<Text> = ["a", "a/b", "a/b/c/d", "a/bb"]
+
+fn nested_texts() -> List<Text> { nested.map(folder => contents("{folder}/text")) }
+
+test "no command builds on an interrupted commit, whichever folder is named" with scenarios {
+  set_time_limit(120s)
+  with_sagas(() => {
+    for folder in nested { write_file("{folder}/text", "jarl") }
+    corpus = nested[each(0..4)]
+    crashed = nested[each(0..4)]
+
+    // The corpus has a commit to undo, and a sheet to apply.
+    expect run_command("gather {corpus} jarl -o first").exit_code == 0
+    replace_all("first", "jarl", "iarl")
+    expect run_command("apply {corpus} first").exit_code == 0
+    expect run_command("gather {corpus} iarl -o second").exit_code == 0
+    replace_all("second", "iarl", "earl")
+
+    whole = nested_texts()
+    expect run_command("gather {crashed} '*' -o sheet").exit_code == 0
+    replace_all("sheet", "arl", "arlinn")
+    expect run_command("apply {crashed} sheet").exit_code == 0
+    interrupt(crashed, commit: if crashed == corpus { 2 } else { 1 })
+    broken = nested_texts()
+
+    commands: List<Text> = [
+      "gather % '*' -o new",
+      "apply % second --dry-run",
+      "undo % 1",
+      "apply % first",
+      "apply % second",
+    ]
+    if corpus.starts_with("{crashed}/") or crashed.starts_with("{corpus}/") {
+      for path in [
+        "{corpus}",
+        "./{corpus}/",
+        "a/./../{corpus}",
+        "/here/{corpus}",
+        "a/b/c/../../../{corpus}/.",
+      ] {
+        for command in commands {
+          result = run_command(command.replace("%", path))
+          expect (result.exit_code, result.stdout) == (2, "")
+          expect result.stderr.contains("{crashed} has an unfinished commit. Run `concord recover`")
+        }
+      }
+
+      expect run_command("recover {corpus}") == CommandResult {}
+      expect (nested_texts(), read_file("new")) == (broken, none)
+      expect run_command("recover {crashed}").exit_code == 0
+      expect nested_texts() == whole
+    }
+
+    for command in commands {
+      expect run_command(command.replace("%", corpus)).exit_code == 0
+    }
+
+    expect run_command("recover {crashed}").exit_code == 0
+    expect nested_texts().all(text => not text.contains("inn"))
+  })
+}
+
+test "commands on a corpus and on one inside it take turns" with scenarios {
+  set_time_limit(120s)
+  with_edited_sheet(() => {
+    expect run_command("gather sagas/more vel -c 0 -o other").exit_code == 0
+    replace_all("other", "▸", "▸all")
+    (outer, inner) = ("apply sagas sheet", "apply sagas/more other")
+    (first, second) = each((outer, inner), (inner, outer))
+    check_concurrent(first, second, reads: [show_state, "{inner} --dry-run"])
   })
 }
 

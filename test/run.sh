@@ -62,3 +62,23 @@ rm sagas/swapped
 echo konungr > sagas/swapped
 expect_exit 0 apply sagas conflicts-*.sheet
 for file in sagas/locked sagas/open sagas/swapped; do expect_text "$file" konungur; done
+
+# An unfinished commit above the corpus is seen through a link, and from inside.
+mkdir -p sagas/deep/er
+echo konungr > sagas/deep/er/text
+ln -s sagas/deep/er shortcut
+mkdir sagas/.concord/pending
+for path in shortcut shortcut/.. "$PWD/shortcut/"; do
+  expect_exit 2 gather "$path" konungr -o refused
+  expect_text err "$(pwd -P)/sagas"
+  expect_text err 'concord recover'
+done
+(cd shortcut && expect_exit 2 gather . konungr -o refused && expect_text err 'concord recover')
+[ ! -e refused ]
+expect_exit 0 recover shortcut
+rmdir sagas/.concord/pending
+
+# One that's behind a link or in a hidden folder isn't inside the corpus.
+mkdir -p elsewhere/.concord/pending sagas/.old/.concord/pending
+ln -s ../elsewhere sagas/away
+expect_exit 0 apply sagas sheet
