@@ -10,8 +10,6 @@
   `Haraldr<lb/>konungr`. In TEI it usually does, unless it has `break="no"`.
 - **When one of two like words is deleted, which goes?** The sheet doesn't say, so it's the second.
   `ok <lb/>ok fór` becomes `ok <lb/>fór` even if the first was meant. The row could come back instead.
-- **May one corpus be inside another?** It isn't refused, but each has its own lock and commits. After
-  a crash in one, a command on the other doesn't recover, and sees the unfinished commit.
 - **What does a line marker look like?** SPEC.md doesn't say. By default it's one of TEI's empty
   elements `<lb/>`, `<cb/>` and `<pb/>`, with any attributes. `--marker` names other forms. An empty
   element whose name only begins so, such as `<lbl/>`, is hidden too. `<lb></lb>` is plain text.
@@ -32,6 +30,7 @@
 6. What somebody else wrote in a text after I gathered my sheet is never lost.
 7. In a changed text, my edit goes only to the one passage that reads as mine did.
 8. Every row that I edited is made, was made already, or comes back.
+9. No command builds on an interrupted commit, whichever folder I name.
 
 ## Other rules
 
@@ -94,3 +93,13 @@
   a disk such as NFS, one text may be missing until then.
 - If a text is edited between a crash and its recovery, that version stays. The version from before
   the commit is kept in `.concord/rescued-N/`, and a warning names it.
+
+### One corpus inside another
+- A folder is above the corpus if it really holds it, wherever any links in its path are.
+- A command that's refused doesn't roll back its own corpus's commit either. The error gives the
+  other folder's full path, and names just one if there are several.
+- A command waits for one that's running on a corpus above it, and makes the next one there wait. That
+  holds once the outer folder has its `.concord`, and if the user may list that folder. A first gather
+  there doesn't wait, and is refused if it meets a commit that's still being made.
+- A folder that the user can't enter isn't searched, nor are the subfolders of one that they can't
+  list. If another corpus's `.concord` is there but can't be entered, the command fails.

@@ -2,6 +2,7 @@
 import file_details
 import io
 import ./journal
+import ./nesting
 import ./origin { Origin }
 import ./review { Found }
 import ./sheet
@@ -12,15 +13,33 @@ const sheets = ".concord/sheets"
 pub type Corpus {
   folder: io.Folder,
   lock: io.Lock,
+  locks_above: List<io.Lock>,
   pub readonly is_restored: Bool,  // false if opening it left part of a commit in place
 }
 
-// First rolls back any commit that was interrupted, so that no command sees half of one.
+// So that no command sees half of a commit, this fails if one was interrupted in a folder above or
+// inside, and first rolls back any of the corpus's own.
 pub fn Corpus.open(path: Path) -> Corpus {
+  // It neither succeeds nor rolls anything back until those folders have been checked.
+  claim if succeeds { recover returned _ }
+  claim before recover(_) {
+    nesting.hold_above returned _ and nesting.check_inside returned _
+  }
+
   folder = io.Folder.open_to_edit(path)
   lock = folder.lock()
+  locks_above = nesting.hold_above(path)
+  nesting.check_inside(path)
   is_restored = recover(folder)
-  Corpus { folder, lock, is_restored }
+  Corpus { folder, lock, locks_above, is_restored }
+}
+
+// Rolls back this corpus's own commit, whatever state other folders are in. Returns false if a file
+// couldn't be restored.
+pub fn recover_at(path: Path) -> Bool {
+  folder = io.Folder.open_to_edit(path)
+  _lock = folder.lock()
+  recover(folder)
 }
 
 // Returns false if a file couldn't be restored.

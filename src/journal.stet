@@ -16,7 +16,7 @@ import sha256
 
 pub const home = ".concord"
 const draft = ".concord/draft"
-const pending = ".concord/pending"
+pub const pending = ".concord/pending"
 
 // `before` and `after` differ.
 pub data Change { name: Text, before: Text, after: Text }

@@ -168,14 +168,14 @@ fn run_undo(folder: Path, number: Int) -> Outcome {
 fn run(command: Command) -> Outcome {
   // No command says that all is done if it had to leave part of an interrupted commit in place.
   claim if succeeds and result is :done {
-    any Corpus.open(_) returned texts { texts.is_restored }
+    corpus.recover_at returned true or any Corpus.open(_) returned texts { texts.is_restored }
   }
 
   match command {
     :gather(folder, patterns, options) => run_gather(folder.path(), patterns, options)
     :apply(folder, file, options) => run_apply(folder.path(), file.path(), options)
     :undo(folder, number) => run_undo(folder.path(), number)
-    :recover(folder) => finished(Corpus.open(folder.path()))
+    :recover(folder) => if corpus.recover_at(folder.path()) { :done } else { :needs_attention }
   }
 }
 
