@@ -6,20 +6,6 @@
   ending of the text, and that stretch reads like no other. So if "Haraldr konungr" becomes "Eiríkr
   gramr" where it stands, a row that asks for gramr with `--context 0` counts as made. Where it can't
   be told, as when two like clauses are swapped after an apply, the row comes back.
-- **Does `<lb/>` with no space beside it end a word?** Taken as no, so konungr isn't found in
-  `Haraldr<lb/>konungr`. In TEI it usually does, unless it has `break="no"`.
-- **When one of two like words is deleted, which goes?** The sheet doesn't say, so it's the second.
-  `ok <lb/>ok fór` becomes `ok <lb/>fór` even if the first was meant. The row could come back instead.
-- **What does a line marker look like?** SPEC.md doesn't say. By default it's one of TEI's empty
-  elements `<lb/>`, `<cb/>` and `<pb/>`, with any attributes. `--marker` names other forms. An empty
-  element whose name only begins so, such as `<lbl/>`, is hidden too. `<lb></lb>` is plain text.
-- **Is a word that's divided over two lines of the file one word?** Taken as no: `kon<lb/>ungr` is
-  found as konungr, but not if a hyphen or a line break comes between the halves too.
-- **Does "recoverable" mean after a crash, or after a change of mind?** Both are provided.
-- **Does a row that leaves a word alone contradict a row that changes it?** Taken as no, or every
-  edit would have to be repeated in each excerpt that shows it.
-- **Where does a marker go when the letters on both sides of it are replaced?** The old and new
-  spellings are lined up letter by letter, and it keeps its place in that line-up.
 
 ## Rules that must always hold
 1. An edit that I make in several overlapping excerpts is made once in the text.
@@ -38,10 +24,13 @@
 - The texts are the regular UTF-8 files anywhere below the corpus. Links and other files are skipped
   with a warning. Hidden names and sheets are skipped silently. A file that can't be read is a failure.
 - A word is a run of letters, digits, accents, private-use characters and ⁊. A marker doesn't end a
-  word. A hyphen, an apostrophe or a line break does.
+  word, so konungr isn't found in `Haraldr<lb/>konungr`. A hyphen, an apostrophe or a line break does,
+  so a word that's divided over two lines of the file is two words.
 - An accented letter matches whether it's stored as one character or two, and never matches the bare
   letter, even beside a `*`. Any combining mark counts as an accent, and `?` matches a letter with all
   of its accents.
+- The default markers may have any attributes. An empty element whose name only begins as theirs do,
+  such as `<lbl/>`, is hidden too. `<lb></lb>` is plain text.
 - A marker can't contain its own first character, so an opening that's never closed hides nothing.
 - A tab shows as ␉, other control characters likewise, and a text's own │ ▸ ◂ as ┆ ▹ ◃. Typing one of
   those writes what it stands for. A typed ↵ is CR LF in a file that has any, and otherwise LF.
@@ -55,6 +44,7 @@
 - Spaces at the ends of an excerpt, and the column with the file's name, are ignored.
 - A row is applied whole or not at all.
 - A row that's copied counts as two rows, which may agree or contradict each other.
+- A row that leaves a word alone doesn't contradict a row that changes it.
 - Two different edits to one word contradict each other, even if they change different letters. So do
   two that touch, unless one of them only replaces a word by a word.
 - If a row drops words in one place and adds words in another, it's contradicted by any edit in
@@ -63,6 +53,8 @@
   one of them shows both places, since that may be one addition. To get both, put them in one row.
 - Markers can't be added or removed from a sheet. Those in a deleted word stay. A row that types one
   comes back, and if edits form one between them, so do all of that text's edited rows.
+- If the letters on both sides of a marker are replaced, the old and new spellings are lined up letter
+  by letter, and the marker keeps its place in that line-up.
 - A row follows its passage wherever in its text that has been moved. One that can't be followed comes
   back showing the current text at about its old place, with what was typed as a comment.
 - If a row's passage occurs more than once in either version, the reason given is that it can't be
@@ -77,6 +69,7 @@
 - The rows of a file that's missing, read-only or open for writing come back.
 
 ### Committing
+- A commit is recoverable in both senses: it's rolled back after a crash, and can be undone later.
 - A changed file is a new file with the old one's permissions. Its other hard links keep the old text.
 - The corpus has to be on one file system. A commit that would change a text on another is rolled back.
 - A commit's folder is private. So only the user who made a commit can undo it, or roll it back after

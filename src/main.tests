@@ -213,6 +213,18 @@ test "a row that was copied counts as two" with scenarios {
   })
 }
 
+test "the second of two like words is deleted, unless the first has a row to itself"
+    with scenarios {
+  with_sagas(() => {
+    write_file("c/a", "ok <lb/>ok fór")
+    (context, typed, wanted) = each((5, "ok fór", "ok <lb/>fór"), (0, "▸◂", " <lb/>ok fór"))
+    expect run_command("gather c ok -c {context} -o sheet").exit_code == 0
+    retype_row("sheet", 1, typed)
+    expect run_command("apply c sheet").exit_code == 0
+    expect contents("c/a") == wanted
+  })
+}
+
 test "a row that deletes all of its words still does so after it has come back" with scenarios {
   with_sheet(() => {
     retype_row("sheet", 3, "▸◂")
