@@ -98,6 +98,15 @@ test "a second apply doesn't edit a passage that the first one made" {
   expect outcome(gathered, once, rows).0 == once
 }
 
+test "a second apply doesn't take a copy for a passage that the first one edited" {
+  gathered = "a b c d e f g h i j k l"
+  rows: List<(Size, Size, Text)> = [(3, 3, "D"), (each(4..=6), 6, "G")]
+  once = outcome(gathered, "{gathered}. b c d e f g h i j k", rows)
+  expect (once.0, once.1.size) == ("a b c D e f g h i j k l. b c d e f g h i j k", 1)
+  again = outcome(gathered, once.0, rows)
+  expect (again.0, again.1.size) == (once.0, 1)
+}
+
 test "an edit in two rows isn't made twice if the words that they share have been doubled" {
   rows: List<(Size, Size, Text)> = [(0, 6, "a b c d e F g"), (4, 10, "e F g h i j k")]
   current = "a b c d e f g, ok e f g h i j k"
