@@ -62,6 +62,8 @@
 - A row comes back if its passage is found, but its edit also seems to have been made in its old place.
 - If two rows make the same edit, and their passages are now apart because the words that they share
   have been written twice, both come back. Otherwise the edit would be made twice (rule 1).
+- A row also comes back if another row's edit is seen to have been made inside its passage, since what
+  still reads as that passage is then a copy.
 - A change to a text's line endings alone doesn't count as a change, since a sheet shows both as ↵.
 - A row that does more than respell words also comes back if the spaces or punctuation beside such
   an edit have changed, or the next word has, even outside its excerpt.

@@ -202,12 +202,25 @@ fn Versions.fate_of(self, row: Request) -> Fate {
   }
 }
 
-// If the words that two rows share have been written out twice, the rows may be found apart. This
-// marks those, since an edit that they both make would then be made twice.
-fn find_parted(rows: [Request], fates: [Fate]) -> List<Bool> {
+// Marks the rows that were found at what the other rows show to be a copy of their words.
+fn find_copied(text: [Char], rows: [Request], fates: [Fate]) -> List<Bool> {
   proved require every row in rows { row.is_well_formed() }
 
-  var is_parted = List.filled(rows.size, false)
+  // A passage in which an edit has been made no longer reads as it did.
+  var made = List<Span>()
+  for at, row in rows {
+    if fates[at] is :already_made { made.extend(row.changes.map(change => change.span)) }
+  }
+
+  made.sort_by(span => span.end)
+  var is_copied = List.filled_by(rows.size, at => {
+    if made.is_empty() or fates[at] is not :found(_) { return false }
+    passage = passages.around(text, rows[at].excerpt)
+    next = made.partition_point(span => span.end <= passage.start)
+    next < made.size and made[next].start < passage.end
+  })
+
+  // If rows that make one edit are found apart, it would be made twice.
   for site in find_sites(rows) {
     placed = site.shares.map(share => share.row).filter(row => fates[row] is not :lost(_))
     shifts = placed.map(row => if fates[row] is :found(place) {
@@ -217,10 +230,10 @@ fn find_parted(rows: [Request], fates: [Fate]) -> List<Bool> {
     })
 
     if shifts.all(shift => shift == shifts[0]) { continue }
-    for row in placed { is_parted[row] = true }
+    for row in placed { is_copied[row] = true }
   }
 
-  is_parted
+  is_copied
 }
 
 // Turns a row into one that asks for nothing, and comes back showing what's there now.
@@ -275,7 +288,7 @@ pub fn settle(
   versions = Versions(gathered.chars, intended, current.chars)
   rows = plan.requests_for(gathered, proposals, held)
   fates = rows.map(row => versions.fate_of(row))
-  is_parted = find_parted(rows, fates)
+  is_copied = find_copied(gathered.chars, rows, fates)
   var relocated = List<Proposal>()
   for row, proposal in proposals {
     invariant every moved in relocated {
@@ -288,7 +301,7 @@ pub fn settle(
     reason: Reason = match fates[row] {
       :already_made => continue
       :lost(why) => why
-      :found(_) if is_parted[row] => :source_changed
+      :found(_) if is_copied[row] => :source_changed
       :found(place) => {
         relocated.push(Proposal { excerpt: place, wanted: proposal.wanted, held: held[row] })
         continue
