@@ -23,7 +23,7 @@ pub fn Corpus.open(path: Path) -> Corpus {
   // It neither succeeds nor rolls anything back until those folders have been checked.
   claim if succeeds { recover returned _ }
   claim before recover(_) {
-    nesting.hold_above returned _ and nesting.check_inside returned _
+    nesting.hold_above(path) returned _ and nesting.check_inside(path) returned _
   }
 
   folder = io.Folder.open_to_edit(path)
