@@ -1,11 +1,12 @@
 # Notes
 
 ## Open questions
-- **Has a row's edit "already been made" if a word near it has changed too?** Taken as yes, if the
-  edited excerpt stands in its old place among seven unchanged words, or in an unchanged beginning or
-  ending of the text, and that stretch reads like no other. So if "Haraldr konungr" becomes "Eiríkr
-  gramr" where it stands, a row that asks for gramr with `--context 0` counts as made. Where it can't
-  be told, as when two like clauses are swapped after an apply, the row comes back.
+- **Does a `¦` just outside a row's excerpt have to stay, for the row to read as I typed it?** Taken
+  as no, since the row doesn't show it. So with `--context 0`, konungr can be deleted from
+  `ok¦konungr¦fór`, or have a comma put after it. A `¦` that the row shows has to read as it's left.
+- **What if a transcription isn't UTF-8?** Taken as not well-formed, so gather names its line and
+  exits with 1. One that only declares another encoding is read as UTF-8, and anything but ASCII that
+  I type there is written as a reference, such as `&#254;`, so that other programs read it rightly.
 
 ## Rules that must always hold
 1. An edit that I make in several overlapping excerpts is made once in the text.
@@ -17,8 +18,13 @@
 7. In a changed text, my edit goes only to the one passage that reads as mine did.
 8. Every row that I edited is made, was made already, or comes back.
 9. No command builds on an interrupted commit, whichever folder I name.
+10. With `--tei`, a well-formed file stays well-formed, and keeps all of its markup, byte for byte and
+    in order.
+11. An edit that's made reads in a fresh sheet just as I typed it.
 
 ## Other rules
+
+With `--tei`, the rules under TEI, here and in README.md, replace the others where they differ.
 
 ### Gathering
 - The texts are the regular UTF-8 files anywhere below the corpus. Links and other files are skipped
@@ -59,6 +65,11 @@
   back showing the current text at about its old place, with what was typed as a comment.
 - If a row's passage occurs more than once in either version, the reason given is that it can't be
   told from another. A row that's also contradicted, or types a marker, gives that reason instead.
+- A row's edit has already been made, even if a word near it has changed too, if the edited excerpt
+  stands in its old place among seven unchanged words, or in an unchanged beginning or ending of the
+  text, and that stretch reads like no other. So if "Haraldr konungr" becomes "Eiríkr gramr" where it
+  stands, a row that asks for gramr with `--context 0` counts as made. Where it can't be told, as when
+  two like clauses are swapped after an apply, the row comes back.
 - A row comes back if its passage is found, but its edit also seems to have been made in its old place.
 - If two rows make the same edit, and their passages are now apart because the words that they share
   have been written twice, both come back. Otherwise the edit would be made twice (rule 1).
@@ -69,6 +80,21 @@
   an edit have changed, or the next word has, even outside its excerpt.
 - Applying a sheet again doesn't repeat its edits, and doesn't replace its conflicts sheet.
 - The rows of a file that's missing, read-only or open for writing come back.
+
+### TEI
+- A text's name ends in `.xml`, in small letters. The warning for a skipped one gives just one flaw.
+- Well-formed means as in XML 1.0, with no check of namespaces. So a named entity other than XML's
+  five may be in hidden markup, but only if the file has a DOCTYPE.
+- White space is the space, the tab, CR and LF. At a `break="no"`, a reference to one of those or to
+  `-` is hidden as that character is. One stretch of such breaks hides one hyphen, and no white space
+  before it. The attribute has no prefix, and its value is exactly `no`.
+- A text's own `¦` is shown as it is. It can be kept or deleted, like an `&lt;`.
+- To move a `<` or a `¦` counts as adding one. A row may seem to do that if it swaps the words on
+  either side of it.
+- What's typed in place of a `¦` goes before the markup, except for letters that begin the next word.
+- Markup isn't moved to make a row fit. If two tagged words are replaced by one, and lining up their
+  letters leaves a tag inside it, the row comes back.
+- Each row is tried alone, and then the rest together. Both are judged in the text's current markup.
 
 ### Committing
 - A commit is recoverable in both senses: it's rolled back after a crash, and can be undone later.
