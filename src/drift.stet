@@ -1,7 +1,6 @@
 // Plans for a source that may have changed since its rows were gathered: by hand, through another
 // sheet, or because this sheet was applied before.
 import ./edits { Edit, Patch }
-import ./markers
 import ./overlaps { Request, find_sites, joint }
 import ./passages { Index, occurs_at, occurs_only_at }
 import ./plan { Plan, Proposal, Reason }
@@ -250,13 +249,8 @@ fn displaced(proposal: Proposal, patch: Patch, current: [Char], reason: Reason) 
 
 // The proposals are for `gathered`, and the plan is for `current`. It leaves out any row whose
 // edits have been made already.
-pub fn settle(
-  gathered: Reading,
-  current: Reading,
-  proposals: [Proposal],
-  forms: [markers.Form],
-) -> Plan {
-  claim if current == gathered { result == plan.settle(gathered, proposals, forms) }
+pub fn settle(gathered: Reading, current: Reading, proposals: [Proposal]) -> Plan {
+  claim if current == gathered { result == plan.settle(gathered, proposals) }
 
   // Whatever others have written is kept: the new text is the current one, with edits only to words
   // that the scholar saw in a row. That row wasn't in conflict in the text as it was gathered.
@@ -264,13 +258,13 @@ pub fn settle(
   claim every change in result.accepted.changes {
     any row, proposal in proposals {
       was_shown(change, proposal.excerpt, gathered, current)
-        and plan.settle(gathered, proposals, forms).conflicts[row] is none
+        and plan.settle(gathered, proposals).conflicts[row] is none
     }
   }
 
   // Contradictions are judged in the text that the scholar saw, so that a row can't win just
   // because its rival's passage has changed.
-  intended = plan.settle(gathered, proposals, forms)
+  intended = plan.settle(gathered, proposals)
   if current == gathered { return intended }
   if current.chars == intended.made.chars {
     return Plan { made: current, accepted: Patch([]), conflicts: intended.conflicts }
@@ -278,11 +272,10 @@ pub fn settle(
 
   held = intended.conflicts.map(conflict => conflict?.reason)
   if current.chars == gathered.chars {
-    return plan.settle(
-      current,
-      List.filled_by(proposals.size, row => Proposal { ..proposals[row], held: held[row] }),
-      forms,
-    )
+    return plan.settle(current, List.filled_by(proposals.size, row => Proposal {
+      ..proposals[row],
+      held: held[row],
+    }))
   }
 
   versions = Versions(gathered.chars, intended, current.chars)
@@ -313,5 +306,5 @@ pub fn settle(
     )
   }
 
-  plan.settle(current, relocated, forms)
+  plan.settle(current, relocated)
 }

@@ -1,3 +1,4 @@
+import ./markers
 import ./reading { text_of }
 import ./samples { Gap, Phrase, Word }
 
@@ -13,7 +14,7 @@ fn outcome(gathered: Str, current: Str, rows: [(Size, Size, Text)]) -> (Text, Li
     wanted: wanted.char_list().map(each => reading.shown(each)),
   })
 
-  settled = settle(source, Reading(current, bar), proposals, bar)
+  settled = settle(source, Reading(current, bar), proposals)
   returned = settled.conflicts.filter_map(each => {
     conflict = try each
     "{conflict.reason}: {text_of(conflict.offered)}"
@@ -198,7 +199,7 @@ test "whatever has become of the text, any one row that comes back is accepted w
   })
 
   text = if has_spaces { " {current.text()} " } else { current.text() }
-  settled = settle(source, Reading(text, bar), proposals, bar)
+  settled = settle(source, Reading(text, bar), proposals)
   for returned in settled.conflicts {
     conflict = returned else continue
 
@@ -207,7 +208,7 @@ test "whatever has become of the text, any one row that comes back is accepted w
     expect shown == shown.trim()
 
     wanted = text_of(conflict.offered).trim().char_list()
-    again = plan.settle(settled.made, [Proposal { excerpt: conflict.excerpt, wanted }], bar)
+    again = plan.settle(settled.made, [Proposal { excerpt: conflict.excerpt, wanted }])
     expect again.conflicts == [none]
     expect text_of(again.made.chars).contains(text_of(wanted))
   }

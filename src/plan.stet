@@ -50,9 +50,10 @@ pub spec fn Plan.only_edits(self, source: Reading) -> Bool {
     }
 }
 
-fn adds_marker(source: Reading, proposal: Proposal, forms: [markers.Form]) -> Bool {
+fn adds_marker(source: Reading, proposal: Proposal) -> Bool {
   shown = source.chars[proposal.excerpt.start..proposal.excerpt.end]
-  markers.find(text_of(proposal.wanted), forms).size > markers.find(text_of(shown), forms).size
+  markers.find(text_of(proposal.wanted), source.forms).size
+    > markers.find(text_of(shown), source.forms).size
 }
 
 // Moves a row into the new text. It has to show the accepted edits too, or it would undo them.
@@ -86,8 +87,8 @@ fn without_outer_spaces(text: [Char], span: Span) -> Span {
   Span { start, end }
 }
 
-fn hindrance(source: Reading, proposal: Proposal, forms: [markers.Form]) -> Reason? {
-  proposal.held else if adds_marker(source, proposal, forms) { Reason.makes_marker } else { none }
+fn hindrance(source: Reading, proposal: Proposal) -> Reason? {
+  proposal.held else if adds_marker(source, proposal) { Reason.makes_marker } else { none }
 }
 
 pub fn requests_for(source: Reading, proposals: [Proposal], held: [Reason?]) -> List<Request> {
@@ -105,7 +106,7 @@ pub fn requests_for(source: Reading, proposals: [Proposal], held: [Reason?]) -> 
   })
 }
 
-pub fn settle(source: Reading, proposals: [Proposal], forms: [markers.Form]) -> Plan {
+pub fn settle(source: Reading, proposals: [Proposal]) -> Plan {
   claim result.only_edits(source)
 
   // Every edit is inside the excerpt of a row that doesn't come back. A held row does come back.
@@ -121,10 +122,9 @@ pub fn settle(source: Reading, proposals: [Proposal], forms: [markers.Form]) -> 
   }
 
   // The verdict on each row is carried out, unless that can't be written. Then they all come back.
-  spec asked =
-    requests_for(source, proposals, proposals.map(each => hindrance(source, each, forms)))
+  spec asked = requests_for(source, proposals, proposals.map(each => hindrance(source, each)))
   spec decided = reconcile.reconcile(source.chars, asked)
-  claim if rewrite.rewrite(source, decided.accepted, forms) is none {
+  claim if rewrite.rewrite(source, decided.accepted) is none {
     every conflict in result.conflicts { conflict is not none }
   } else {
     result.accepted.changes == decided.accepted and every row, conflict in result.conflicts {
@@ -132,7 +132,7 @@ pub fn settle(source: Reading, proposals: [Proposal], forms: [markers.Form]) -> 
     }
   }
 
-  var held = proposals.map(each => hindrance(source, each, forms))
+  var held = proposals.map(each => hindrance(source, each))
   verdict = reconcile.reconcile(source.chars, requests_for(source, proposals, held))
   spec hindered = held
   for row, is_contested in verdict.is_contested {
@@ -143,9 +143,9 @@ pub fn settle(source: Reading, proposals: [Proposal], forms: [markers.Form]) -> 
     if is_contested { held[row] = :contested }
   }
 
-  made = rewrite.rewrite(source, verdict.accepted, forms) else {
+  made = rewrite.rewrite(source, verdict.accepted) else {
     // The edits form a marker with each other, or with text outside their excerpts.
-    return settle(source, hold_all(proposals, :makes_marker), forms)
+    return settle(source, hold_all(proposals, :makes_marker))
   }
 
   accepted = Patch(verdict.accepted)

@@ -11,7 +11,7 @@ fn planned(text: Str, rows: [(Size, Size, Text)], forms: [markers.Form] = bar) -
     wanted: wanted.char_list().map(each => reading.shown(each)),
   })
 
-  settle(source, proposals, forms)
+  settle(source, proposals)
 }
 
 fn Plan.returned(self) -> List<Text> {
@@ -58,7 +58,7 @@ test "any one row that comes back is accepted when it's tried alone" (
   for returned in plan.conflicts {
     conflict = returned else continue
     alone = Proposal { excerpt: conflict.excerpt, wanted: conflict.offered }
-    again = settle(plan.made, [alone], bar)
+    again = settle(plan.made, [alone])
     expect again.returned() == []
     expect text_of(again.made.chars).contains(text_of(conflict.offered))
   }

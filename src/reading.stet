@@ -36,6 +36,7 @@ fn stored(typed: Char) -> Char {
 
 pub type Reading {
   pub readonly source: Text,
+  pub readonly forms: List<markers.Form>,
   pub readonly chars: List<Char>,
   pub readonly places: List<Span>,  // the bytes of the source that each of `chars` stands for
   pub readonly markers: List<Span>,
@@ -56,6 +57,7 @@ spec fn has_byte(spans: [Span], at: Int) -> Bool {
 
 pub fn Reading.new(take source: Text, forms: [markers.Form]) -> Reading {
   claim result.source == old source and result.markers == markers.find(old source, forms)
+  claim result.forms == forms
 
   hidden = markers.find(source, forms)
   var chars = List<Char>(), places = List<Span>(), line_starts = List<Size>()
@@ -84,7 +86,7 @@ pub fn Reading.new(take source: Text, forms: [markers.Form]) -> Reading {
     at = end
   }
 
-  Reading { source, chars, places, markers: hidden, line_starts, has_crlf }
+  Reading { source, forms: copy forms, chars, places, markers: hidden, line_starts, has_crlf }
 }
 
 // Returns the line, counted from 1, of the character at this position.

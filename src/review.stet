@@ -3,7 +3,6 @@ import io
 import ./drift { was_shown }
 import ./edits { Edit }
 import ./journal { Change }
-import ./markers
 import ./origin { Origin, Source }
 import ./plan { Conflict, Plan, Proposal }
 import ./reading { Reading, text_of, word_end, word_start }
@@ -44,13 +43,8 @@ spec fn was_edited(
 }
 
 // Whether the file keeps all of its bytes, but for edits to what these excerpts showed.
-spec fn is_confined(
-  change: Change,
-  gathered: Reading,
-  excerpts: [Span],
-  forms: [markers.Form],
-) -> Bool {
-  current = Reading(change.before, forms)
+spec fn is_confined(change: Change, gathered: Reading, excerpts: [Span]) -> Bool {
+  current = Reading(change.before, gathered.forms)
   any accepted: List<Edit> {
     accepted.size > 0
       and keeps_the_rest(current, accepted, change.after)
@@ -66,7 +60,7 @@ spec fn is_from_rows(change: Change, made_from: Origin, index: Int, rows: [Edite
   first = 1 + made_from.sources[..index].sum(each => each.excerpts.size)
   gathered = Reading(source.text, made_from.forms)
   change.name == source.name and any excerpts: List<Span> {
-    is_confined(change, gathered, excerpts, made_from.forms)
+    is_confined(change, gathered, excerpts)
       and every excerpt in excerpts { was_edited(excerpt, gathered, source, first, rows) }
   }
 }
@@ -111,7 +105,6 @@ pub fn Review.new(
   var review = Review { returned: Origin { forms: made_from.forms, sources: [] } }, first = 1
   for index, source in made_from.sources {
     invariant first == 1 + made_from.sources[..index].sum(each => each.excerpts.size)
-    invariant review.returned.forms == made_from.forms
     invariant if rows.is_empty() { review.changes.is_empty() }
     invariant every change in review.changes {
       any done in 0..made_from.sources.size { is_from_rows(change, made_from, done, rows) }
@@ -132,28 +125,25 @@ pub fn Review.new(
 }
 
 fn Review.add(edit self, name: Str, gathered: Reading, found: Found, proposals: [Proposal]) {
-  claim @returned.forms == old @returned.forms
   claim every change in @changes {
     (old @changes).has(change)
       or (change.name == name
         and found == :text(change.before)
-        and is_confined(change, gathered, proposals.map(each => each.excerpt), @returned.forms))
+        and is_confined(change, gathered, proposals.map(each => each.excerpt)))
   }
 
-  forms = @returned.forms
   match found {
     :text(text) => {
-      current = Reading(text, forms)
-      @record(name, current, drift.settle(gathered, current, proposals, forms))
+      current = Reading(text, gathered.forms)
+      @record(name, current, drift.settle(gathered, current, proposals))
     }
     :unavailable(reason) => {
-      @record(name, gathered, plan.settle(gathered, plan.hold_all(proposals, reason), forms))
+      @record(name, gathered, plan.settle(gathered, plan.hold_all(proposals, reason)))
     }
   }
 }
 
 fn Review.record(edit self, name: Str, before: Reading, settled: Plan) {
-  claim @returned.forms == old @returned.forms
   claim @changes
     == old @changes
       + if settled.made.source == before.source {

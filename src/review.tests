@@ -1,3 +1,5 @@
+import ./markers
+
 test "a row that the sheet was made without is refused" {
   source = Source { name: "a", text: "ok", excerpts: [Span { start: 0, end: 2 }] }
   number = each(0, 2)

@@ -1,7 +1,6 @@
 // Makes edits in a source, around its hidden markers.
 import ./align
 import ./edits { Edit, edited }
-import ./markers
 import ./reading { Reading, line_break }
 import ./span { Span }
 import ./splice { Splice, is_spliced }
@@ -94,7 +93,7 @@ fn splices_for(source: Reading, change: Edit) -> List<Splice> {
 
 // Returns the source with these edits, which are in order. Returns none if what was typed would be
 // read as a marker, or as part of one.
-pub fn rewrite(source: Reading, changes: [Edit], forms: [markers.Form]) -> Reading? {
+pub fn rewrite(source: Reading, changes: [Edit]) -> Reading? {
   // Every byte outside the edits stays as it was, and so does every marker.
   claim if result is some(made) { keeps_the_rest(source, changes, made.source) }
   claim if result is some(made) and changes.is_empty() { made.source == source.source }
@@ -107,7 +106,7 @@ pub fn rewrite(source: Reading, changes: [Edit], forms: [markers.Form]) -> Readi
 
   splices = changes.flat_map(change => splices_for(source, change))
   text = splice.apply(source.source, splices).into_text() else panic("splices are whole characters")
-  made = Reading(text, forms)
+  made = Reading(text, source.forms)
   wanted = edits.applied(source.chars, edits.all_of(source.chars), changes)
   if made.chars != wanted or made.marker_texts() != source.marker_texts() { return none }
   made

@@ -1,3 +1,4 @@
+import ./markers
 import ./samples { Phrase }
 
 const bar: List<markers.Form> = ["|"]
@@ -5,7 +6,7 @@ const bar: List<markers.Form> = ["|"]
 fn rewritten(text: Str, wanted: Str, forms: [markers.Form] = bar) -> Text? {
   source = Reading(text, forms)
   typed = wanted.char_list().map(each => reading.shown(each))
-  rewrite(source, edits.between(source.chars, edits.all_of(source.chars), typed), forms)?.source
+  rewrite(source, edits.between(source.chars, edits.all_of(source.chars), typed))?.source
 }
 
 test "a marker stays between the same letters" {
