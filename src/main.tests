@@ -821,3 +821,17 @@ test "two rounds of editing match the model, while others change the texts" (
     expect_texts(texts, saga => saga.after_choosing(choice))
   })
 }
+
+test "a sheet's numbers are those that earlier releases gave it" with scenarios {
+  files: List<(Str, [u8])> = [("sagas/a", "Haraldr kon<lb/>ungr\n")]
+  scenarios.run(main, autostart: false, files: files, () => {
+    expect run_command("gather sagas konungr -o sheet").exit_code == 0
+
+    // The first number is a hash of the sheet's record, so that has the same bytes too.
+    expect contents("sheet").starts_with("#: 274675795713\n")
+    expect contents("sheet").ends_with("\n1-0243 │ a:1 │ Haraldr ▸konungr◂ │ 1\n")
+    replace_all("sheet", "ungr", "ungur")
+    expect run_command("apply sagas sheet").exit_code == 0
+    expect contents("sagas/a") == "Haraldr kon<lb/>ungur\n"
+  })
+}
