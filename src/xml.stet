@@ -272,3 +272,7 @@ pub fn parse(source: Str, visit: fn(Piece, Span) fails scan.ParseError) {
   if open.last() is some(name) { fail input.error("<{name}> isn't closed") }
   if not has_root { fail input.error("there's no element") }
 }
+
+pub fn flaw_at(source: Str, at: Size, message: Str) -> scan.ParseError {
+  scan.new(source).error_at(at, message)
+}
