@@ -1,8 +1,7 @@
-import ./markers
-import ./reading { text_of }
+import ./reading { Notation, text_of }
 import ./samples { Gap, Phrase, Word }
 
-const bar: List<markers.Form> = ["|"]
+const bar = Notation.markers(["|"])
 
 // Each row has the first and last words of its excerpt, and how it should read. Returns the new
 // text, and the rows that come back.

@@ -21,7 +21,7 @@ pub fn Concordance.new(
 }
 
 pub fn Concordance.add(edit self, name: Str, text: Str) {
-  source = Reading(text, @made_from.forms)
+  source = Reading(text, :markers(@made_from.forms))
   found = @query.occurrences(source.chars, @context)
   if found.is_empty() { return }
 

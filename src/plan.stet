@@ -51,9 +51,9 @@ pub spec fn Plan.only_edits(self, source: Reading) -> Bool {
 }
 
 fn adds_marker(source: Reading, proposal: Proposal) -> Bool {
+  :markers(forms) = source.notation else return false
   shown = source.chars[proposal.excerpt.start..proposal.excerpt.end]
-  markers.find(text_of(proposal.wanted), source.forms).size
-    > markers.find(text_of(shown), source.forms).size
+  markers.find(text_of(proposal.wanted), forms).size > markers.find(text_of(shown), forms).size
 }
 
 // Moves a row into the new text. It has to show the accepted edits too, or it would undo them.

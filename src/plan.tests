@@ -1,10 +1,11 @@
+import ./reading { Notation }
 import ./samples { Phrase }
 
-const bar: List<markers.Form> = ["|"]
+const bar = Notation.markers(["|"])
 
 // Each row has the first and last words of its excerpt, and how it should read.
-fn planned(text: Str, rows: [(Size, Size, Text)], forms: [markers.Form] = bar) -> Plan {
-  source = Reading(text, forms)
+fn planned(text: Str, rows: [(Size, Size, Text)], notation: Notation = bar) -> Plan {
+  source = Reading(text, notation)
   all = words.find(source.chars)
   proposals = rows.map(((first, last, wanted)) => Proposal {
     excerpt: all[first].hull(all[last]),
@@ -40,7 +41,7 @@ test "a row that types a marker comes back alone" {
 }
 
 test "rows that make a marker between them both come back" {
-  plan = planned("a b c", [(0, 0, "[a"), (2, 2, "c]")], ["[*]"])
+  plan = planned("a b c", [(0, 0, "[a"), (2, 2, "c]")], :markers(["[*]"]))
   expect plan.made.source == "a b c"
   expect plan.returned() == ["makes_marker: a > [a", "makes_marker: c > c]"]
 }

@@ -1,8 +1,19 @@
 // A source as the sheet shows it: without its markers, and with nothing that would break a row.
+import scan
 import ./markers
-import ./span { Span, are_separate }
+import ./span { Span, are_in_order, are_separate }
+import ./tei { Markup, Transcription }
+import ./words
+import ./xml
+
+// What's hidden in a source: line markers of these forms, or all of TEI's markup. Here and in the
+// modules that edit a source, each piece of markup counts as a marker.
+pub type Notation = markers(List<markers.Form>) | tei
 
 pub const line_break: Char = '↵'
+
+// With TEI, this is shown where only markup separates two words. It stands for no bytes.
+pub const divider: Char = '¦'
 
 // The characters that lay out a row.
 pub const column_rule: Char = '│'
@@ -36,16 +47,23 @@ fn stored(typed: Char) -> Char {
 
 pub type Reading {
   pub readonly source: Text,
-  pub readonly forms: List<markers.Form>,
+  pub readonly notation: Notation,
   pub readonly chars: List<Char>,
   pub readonly places: List<Span>,  // the bytes of the source that each of `chars` stands for
   pub readonly markers: List<Span>,
-  line_starts: List<Size>,  // the position in `chars` of each line but the first
+  // why it can't be read as TEI, in which case it's all hidden
+  pub readonly flaw: scan.ParseError?,
+  transcription: Transcription,  // It's empty without TEI.
+  line_starts: List<Size>,       // the position in `chars` of each line but the first
   has_crlf: Bool,
 }
   // Each byte belongs to exactly one character or one marker.
   claim @places.size == @chars.size
-  claim are_separate(@places, @source.size) and are_separate(@markers, @source.size)
+  claim are_in_order(@places, @source.size) and are_separate(@markers, @source.size)
+  claim every at, place in @places {
+    place.start < place.end or (@notation is :tei and @chars[at] == divider)
+  }
+
   claim every place in @places {
     every marker in @markers { place.avoids(marker) }
   }
@@ -55,15 +73,31 @@ spec fn has_byte(spans: [Span], at: Int) -> Bool {
   any each in spans { each.start <= at < each.end }
 }
 
-pub fn Reading.new(take source: Text, forms: [markers.Form]) -> Reading {
-  claim result.source == old source and result.markers == markers.find(old source, forms)
-  claim result.forms == forms
+fn transcribe(source: Str) -> (Transcription, scan.ParseError?) {
+  found = tei.read(source) catch flaw {
+    all = Markup { span: Span { start: 0, end: source.size }, effect: :nothing }
+    return (Transcription { markup: if source.is_empty() { [] } else { [all] } }, flaw)
+  }
 
-  hidden = markers.find(source, forms)
+  (found, none)
+}
+
+pub fn Reading.new(take source: Text, notation: Notation) -> Reading {
+  claim result.source == old source and result.notation == notation
+  claim if notation is :markers(forms) { result.markers == markers.find(old source, forms) }
+
+  is_tei = notation is :tei
+  (transcription, flaw) = if is_tei { transcribe(source) } else { (Transcription {}, none) }
+  hidden = match notation {
+    :markers(forms) => markers.find(source, forms)
+    :tei => transcription.markup.map(each => each.span)
+  }
+
   var chars = List<Char>(), places = List<Span>(), line_starts = List<Size>()
-  var at = 0, passed = 0, has_crlf = false
+  var at = 0, passed = 0, stretch_start = 0
+  var has_crlf = is_tei and source.contains("\r\n")
   while at < source.size {
-    invariant are_separate(places, at)
+    invariant are_in_order(places, at)
     invariant every index, marker in hidden {
       if index < passed { marker.end <= at } else { at <= marker.start }
     }
@@ -77,16 +111,39 @@ pub fn Reading.new(take source: Text, forms: [markers.Form]) -> Reading {
     }
 
     is_crlf = source[at] == '\r' and at + 1 < next_marker and source[at + 1] == '\n'
-    (found, size) = source.bytes.decode_char(at) else panic("a marker is whole characters")
+    rest = source.bytes[at..next_marker]
+    (found, size) = (if is_tei { xml.first_char(rest) } else { rest.decode_char(0) })
+      else panic("a marker is whole characters, and TEI's references have been checked")
+
+    if is_tei
+        and tei.ends_word(transcription.markup[stretch_start..passed])
+        and words.is_word_at(chars, chars.size - 1)
+        and words.is_word_char(found) {
+      gap = places[places.size - 1].end
+      chars.push(divider)
+      places.push(Span { start: gap, end: gap })
+    }
+
+    stretch_start = passed
     end = if is_crlf { at + 2 } else { at + size }
     chars.push(if is_crlf { line_break } else { shown(found) })
     places.push(Span { start: at, end })
-    if is_crlf or found == '\n' { line_starts.push(chars.size) }
+    if is_crlf or source[at] == '\n' { line_starts.push(chars.size) }
     if is_crlf { has_crlf = true }
     at = end
   }
 
-  Reading { source, forms: copy forms, chars, places, markers: hidden, line_starts, has_crlf }
+  Reading {
+    source,
+    notation,
+    chars,
+    places,
+    markers: hidden,
+    flaw,
+    transcription,
+    line_starts,
+    has_crlf,
+  }
 }
 
 // Returns the line, counted from 1, of the character at this position.

@@ -44,7 +44,7 @@ spec fn was_edited(
 
 // Whether the file keeps all of its bytes, but for edits to what these excerpts showed.
 spec fn is_confined(change: Change, gathered: Reading, excerpts: [Span]) -> Bool {
-  current = Reading(change.before, gathered.forms)
+  current = Reading(change.before, gathered.notation)
   any accepted: List<Edit> {
     accepted.size > 0
       and keeps_the_rest(current, accepted, change.after)
@@ -58,7 +58,7 @@ spec fn is_confined(change: Change, gathered: Reading, excerpts: [Span]) -> Bool
 spec fn is_from_rows(change: Change, made_from: Origin, index: Int, rows: [EditedRow]) -> Bool {
   source = made_from.sources.get(index) else return false
   first = 1 + made_from.sources[..index].sum(each => each.excerpts.size)
-  gathered = Reading(source.text, made_from.forms)
+  gathered = Reading(source.text, :markers(made_from.forms))
   change.name == source.name and any excerpts: List<Span> {
     is_confined(change, gathered, excerpts)
       and every excerpt in excerpts { was_edited(excerpt, gathered, source, first, rows) }
@@ -112,7 +112,7 @@ pub fn Review.new(
 
     start = rows.partition_point(row => row.number < first)
     end = rows.partition_point(row => row.number < first + source.excerpts.size)
-    gathered = Reading(source.text, made_from.forms)
+    gathered = Reading(source.text, :markers(made_from.forms))
     proposals = proposals_in(gathered, source, first, rows[start..end])
     if not proposals.is_empty() {
       review.add(source.name, gathered, examine(source.name), proposals)
@@ -134,7 +134,7 @@ fn Review.add(edit self, name: Str, gathered: Reading, found: Found, proposals: 
 
   match found {
     :text(text) => {
-      current = Reading(text, gathered.forms)
+      current = Reading(text, gathered.notation)
       @record(name, current, drift.settle(gathered, current, proposals))
     }
     :unavailable(reason) => {

@@ -106,7 +106,7 @@ pub fn rewrite(source: Reading, changes: [Edit]) -> Reading? {
 
   splices = changes.flat_map(change => splices_for(source, change))
   text = splice.apply(source.source, splices).into_text() else panic("splices are whole characters")
-  made = Reading(text, source.forms)
+  made = Reading(text, source.notation)
   wanted = edits.applied(source.chars, edits.all_of(source.chars), changes)
   if made.chars != wanted or made.marker_texts() != source.marker_texts() { return none }
   made

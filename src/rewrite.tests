@@ -1,10 +1,11 @@
 import ./markers
+import ./reading { Notation }
 import ./samples { Phrase }
 
-const bar: List<markers.Form> = ["|"]
+const bar = Notation.markers(["|"])
 
-fn rewritten(text: Str, wanted: Str, forms: [markers.Form] = bar) -> Text? {
-  source = Reading(text, forms)
+fn rewritten(text: Str, wanted: Str, notation: Notation = bar) -> Text? {
+  source = Reading(text, notation)
   typed = wanted.char_list().map(each => reading.shown(each))
   rewrite(source, edits.between(source.chars, edits.all_of(source.chars), typed))?.source
 }
@@ -39,8 +40,8 @@ test "line endings and look-alikes that weren't edited keep their bytes" {
 
 test "an edit can't make or spoil a marker" {
   expect rewritten("a b", "a | b") is none
-  expect rewritten("a b/>", "<lb b/>", markers.tei) is none
-  expect rewritten("a <lb<pb/>/>", "A <lb/>", markers.tei) == "A <lb<pb/>/>"
+  expect rewritten("a b/>", "<lb b/>", :markers(markers.tei)) is none
+  expect rewritten("a <lb<pb/>/>", "A <lb/>", :markers(markers.tei)) == "A <lb<pb/>/>"
 }
 
 test "an edit is refused if the text wouldn't read as it was typed" {

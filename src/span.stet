@@ -18,3 +18,10 @@ pub spec fn are_separate(spans: [Span], size: Int) -> Bool {
     spans[j].start < spans[j].end <= size and every i in 0..j { spans[i].end <= spans[j].start }
   }
 }
+
+// The same, except that a span may be empty.
+pub spec fn are_in_order(spans: [Span], size: Int) -> Bool {
+  every j in 0..spans.size {
+    spans[j].end <= size and every i in 0..j { spans[i].end <= spans[j].start }
+  }
+}
