@@ -1,7 +1,6 @@
 // Builds a concordance, one text at a time.
-import ./markers
 import ./origin { Origin, Source }
-import ./reading { Reading, text_of, word_end, word_start }
+import ./reading { Notation, Reading, text_of, word_end, word_start }
 import ./sheet
 import ./words
 
@@ -12,16 +11,12 @@ pub type Concordance {
   context: Size,
 }
 
-pub fn Concordance.new(
-  take query: words.Query,
-  context: Size,
-  forms: [markers.Form],
-) -> Concordance {
-  Concordance { made_from: Origin { forms: copy forms, sources: [] }, query, context }
+pub fn Concordance.new(take query: words.Query, context: Size, notation: Notation) -> Concordance {
+  Concordance { made_from: Origin { notation, sources: [] }, query, context }
 }
 
 pub fn Concordance.add(edit self, name: Str, text: Str) {
-  source = Reading(text, :markers(@made_from.forms))
+  source = Reading(text, @made_from.notation)
   found = @query.occurrences(source.chars, @context)
   if found.is_empty() { return }
 

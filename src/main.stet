@@ -80,7 +80,8 @@ fn run_gather(folder: Path, patterns: Patterns, options: Gather) -> Outcome {
 
   texts = Corpus.open(folder)
   forms = if options.markers.is_empty() { markers.tei } else { options.markers }
-  var concordance = Concordance(words.Query(patterns, options.match_case), options.context, forms)
+  var concordance =
+    Concordance(words.Query(patterns, options.match_case), options.context, :markers(forms))
   texts.each_text((name, text) => concordance.add(name, text))
   found = concordance.made_from
   if found.sources.is_empty() {

@@ -58,7 +58,7 @@ spec fn is_confined(change: Change, gathered: Reading, excerpts: [Span]) -> Bool
 spec fn is_from_rows(change: Change, made_from: Origin, index: Int, rows: [EditedRow]) -> Bool {
   source = made_from.sources.get(index) else return false
   first = 1 + made_from.sources[..index].sum(each => each.excerpts.size)
-  gathered = Reading(source.text, :markers(made_from.forms))
+  gathered = Reading(source.text, made_from.notation)
   change.name == source.name and any excerpts: List<Span> {
     is_confined(change, gathered, excerpts)
       and every excerpt in excerpts { was_edited(excerpt, gathered, source, first, rows) }
@@ -102,7 +102,7 @@ pub fn Review.new(
     fail UnknownRow { number: row.number }
   }
 
-  var review = Review { returned: Origin { forms: made_from.forms, sources: [] } }, first = 1
+  var review = Review { returned: Origin { notation: made_from.notation, sources: [] } }, first = 1
   for index, source in made_from.sources {
     invariant first == 1 + made_from.sources[..index].sum(each => each.excerpts.size)
     invariant if rows.is_empty() { review.changes.is_empty() }
@@ -112,7 +112,7 @@ pub fn Review.new(
 
     start = rows.partition_point(row => row.number < first)
     end = rows.partition_point(row => row.number < first + source.excerpts.size)
-    gathered = Reading(source.text, :markers(made_from.forms))
+    gathered = Reading(source.text, made_from.notation)
     proposals = proposals_in(gathered, source, first, rows[start..end])
     if not proposals.is_empty() {
       review.add(source.name, gathered, examine(source.name), proposals)

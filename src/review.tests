@@ -5,7 +5,7 @@ test "a row that the sheet was made without is refused" {
   number = each(0, 2)
   rows: List<EditedRow> = [EditedRow { number, excerpt: "og".char_list() }]
   expect Review(
-    Origin { forms: markers.tei, sources: [source] },
+    Origin { notation: :markers(markers.tei), sources: [source] },
     rows,
     _ => :text("ok"),
   ) fails UnknownRow { .. }
