@@ -1,6 +1,6 @@
 // A row's passage is what it's known by once its text has changed.
 import ./span { Span }
-import ./words { is_word_at }
+import ./words { is_inside_word, is_word_at }
 
 const least_words = 7
 
@@ -25,10 +25,6 @@ pub fn occurs_at(text: [Char], wanted: [Char], at: Int) -> Bool {
   text.slice(at, at + wanted.size) == wanted
     and not is_inside_word(text, at)
     and not is_inside_word(text, at + wanted.size)
-}
-
-fn is_inside_word(text: [Char], at: Int) -> Bool {
-  is_word_at(text, at - 1) and is_word_at(text, at)
 }
 
 pub spec fn occurs_only_at(text: [Char], wanted: [Char], start: Int) -> Bool {

@@ -39,7 +39,7 @@ pub fn shown(stored: Char) -> Char {
 }
 
 // The reverse of `shown`.
-fn stored(typed: Char) -> Char {
+pub fn stored(typed: Char) -> Char {
   if stand_ins.first_where(pair => pair.1 == typed) is some(pair) { return pair.0 }
   control = Int(typed) - first_control_picture
   if 0 <= control < 32 { Char(u8(control)) } else { typed }
@@ -151,6 +151,11 @@ pub fn Reading.line_at(self, position: Size) -> Int {
   @line_starts.partition_point(start => start <= position) + 1
 }
 
+// Whether there's a divider at this position, and not just a character that looks like one.
+pub fn Reading.has_divider(self, position: Int) -> Bool {
+  @places.get(position) is some(place) and place.start == place.end
+}
+
 pub fn Reading.marker_texts(self) -> List<Text> {
   @markers.map(marker => copy @source[marker.start..marker.end])
 }
@@ -160,7 +165,11 @@ pub fn Reading.encode(self, typed: [Char]) -> Text {
   var text = ""
   for each in typed {
     if each == line_break and @has_crlf { text.push('\r') }
-    text.push_char(stored(each))
+    if @notation is not :tei {
+      text.push_char(stored(each))
+    } else if each != divider {  // Only markup can make one of those.
+      text.add(xml.escape(stored(each), @transcription.is_utf8))
+    }
   }
 
   text

@@ -1,7 +1,7 @@
 // Makes edits in a source, around its hidden markers.
 import ./align
 import ./edits { Edit, edited }
-import ./reading { Reading, line_break }
+import ./reading { Reading, divider, line_break }
 import ./span { Span }
 import ./splice { Splice, is_spliced }
 import ./words
@@ -40,10 +40,22 @@ fn insertion_point(source: Reading, position: Size) -> Size {
   if ends_something { previous.end } else { next?.start else previous.end }
 }
 
+// Lines up an edit's old characters with its new ones. A divider pairs with a space.
+fn line_up(source: Reading, change: Edit) -> List<align.Step> {
+  before = spaced(source, source.chars[change.span.start..change.span.end])
+  after = spaced(source, change.text)
+  align.steps(before.chunks(1).list(), after.chunks(1).list())
+}
+
+fn spaced(source: Reading, text: [Char]) -> List<Char> {
+  text.map(each => if each == divider and source.notation is :tei { ' ' } else { each })
+}
+
 // For each of the old characters, returns how many of the new ones belong with it or before it.
-fn new_ends(before: [Char], after: [Char]) -> List<Size> {
+fn new_ends(source: Reading, change: Edit, steps: [align.Step]) -> List<Size> {
+  after = change.text
   var ends = List<Size>(), passed = 0
-  for step in align.steps(before.chunks(1).list(), after.chunks(1).list()) {
+  for step in steps {
     passed += step.new_tokens
     if step is not :added {
       ends.push(passed)
@@ -57,11 +69,35 @@ fn new_ends(before: [Char], after: [Char]) -> List<Size> {
     while end < after.size and words.is_mark(after[end]) { end += 1 }
   }
 
+  // Letters that are added at the start of a word go with it, and not with a divider before it.
+  for at in 0..ends.size {
+    if not source.has_divider(change.span.start + at) { continue }
+    least = if at == 0 { 0 } else { ends[at - 1] }
+    while ends[at] > least and words.is_inside_word(after, ends[at]) { ends[at] -= 1 }
+  }
+
   ends
 }
 
-fn splice_for(source: Reading, span: Span, text: [Char]) -> Splice {
-  Splice { span, bytes: source.encode(text).into_bytes() }
+// Returns what to write for each of the new characters. With TEI, one that's kept stays as it was
+// written, since that may be as a reference.
+fn spellings(source: Reading, change: Edit, steps: [align.Step]) -> List<Text> {
+  var found = List<Text>(), position = change.span.start
+  for step in steps {
+    if step is not :removed {
+      typed = change.text[found.size]
+      if source.notation is :tei and step is :kept and source.chars[position] == typed {
+        place = source.places[position]
+        found.push(copy source.source[place.start..place.end])
+      } else {
+        found.push(source.encode([typed]))
+      }
+    }
+
+    position += step.old_tokens
+  }
+
+  found
 }
 
 // Returns a splice for each part of the edit that has no marker in it.
@@ -71,10 +107,13 @@ fn splices_for(source: Reading, change: Edit) -> List<Splice> {
   places = source.places[change.span.start..change.span.end]
   if places.is_empty() {
     at = insertion_point(source, change.span.start)
-    return [splice_for(source, Span { start: at, end: at }, change.text)]
+    bytes = source.encode(change.text).into_bytes()
+    return [Splice { span: Span { start: at, end: at }, bytes }]
   }
 
-  ends = new_ends(source.chars[change.span.start..change.span.end], change.text)
+  steps = line_up(source, change)
+  ends = new_ends(source, change, steps)
+  spelled = spellings(source, change, steps)
   var found = List<Splice>(), start = places[0].start, written = 0
   for at, place in places {
     invariant at == places.size
@@ -83,7 +122,8 @@ fn splices_for(source: Reading, change: Edit) -> List<Splice> {
 
     next = places.get(at + 1)
     if next?.start == place.end { continue }
-    found.push(splice_for(source, Span { start, end: place.end }, change.text[written..ends[at]]))
+    bytes = spelled[written..ends[at]].join("").into_bytes()
+    found.push(Splice { span: Span { start, end: place.end }, bytes })
     written = ends[at]
     if next is some(following) { start = following.start }
   }
@@ -91,14 +131,16 @@ fn splices_for(source: Reading, change: Edit) -> List<Splice> {
   found
 }
 
-// Returns the source with these edits, which are in order. Returns none if what was typed would be
-// read as a marker, or as part of one.
+// Returns the source with these edits, which are in order. Returns none if that wouldn't read as
+// the edits say, or have the same markers, or if it would have a flaw.
 pub fn rewrite(source: Reading, changes: [Edit]) -> Reading? {
   // Every byte outside the edits stays as it was, and so does every marker.
   claim if result is some(made) { keeps_the_rest(source, changes, made.source) }
   claim if result is some(made) and changes.is_empty() { made.source == source.source }
 
   // These are checked on every call, by reading the new text afresh.
+  claim if result is some(made) { made == Reading(made.source, source.notation) }
+  claim if result is some(made) { made.flaw == source.flaw }
   claim if result is some(made) { made.marker_texts() == source.marker_texts() }
   claim if result is some(made) {
     made.chars == edited(source.chars, 0, source.chars.size, changes)
@@ -108,6 +150,7 @@ pub fn rewrite(source: Reading, changes: [Edit]) -> Reading? {
   text = splice.apply(source.source, splices).into_text() else panic("splices are whole characters")
   made = Reading(text, source.notation)
   wanted = edits.applied(source.chars, edits.all_of(source.chars), changes)
-  if made.chars != wanted or made.marker_texts() != source.marker_texts() { return none }
+  if made.flaw != source.flaw or made.chars != wanted { return none }
+  if made.marker_texts() != source.marker_texts() { return none }
   made
 }

@@ -77,3 +77,48 @@ test "any edit keeps every marker, and the bytes on either side of it" (
   expect made.count("|") == source.count("|")
   expect made.starts_with(head) and made.ends_with(tail)
 }
+
+fn rewritten_tei(contents: Str, wanted: Str) -> Text? {
+  made = try rewritten("<p>{contents}</p>", wanted, :tei)
+  copy made.trim_prefix("<p>").trim_suffix("</p>")
+}
+
+test "markup keeps its place in an edit, and an emptied element stays" {
+  expect rewritten_tei("k<ex>onung</ex>r", "konungur") == "k<ex>onungu</ex>r"
+  expect rewritten_tei("kon-\n  <lb break='no'/>ungr", "konungur")
+    == "kon-\n  <lb break='no'/>ungur"
+  expect rewritten_tei("<w>a</w> <w>b<note>b</note></w> <w>c</w>", "a c")
+    == "<w>a</w> <w><note>b</note></w><w>c</w>"
+  expect rewritten_tei("<w>a</w> <w>b</w>", "a, x b") == "<w>a, x</w> <w>b</w>"
+}
+
+test "a divider can be replaced, or deleted with a word" {
+  expect rewritten_tei("a<lb/>b", "a b") == "a <lb/>b"
+  expect rewritten_tei("a<lb/>b", "a x¦y b") == "a x<lb/>y b"
+  expect rewritten_tei("ok<lb/>lutr", "ok hlutr") == "ok <lb/>hlutr"
+  expect rewritten_tei("<w>konungr</w><w>ok</w>", "jarl en") == "<w>jarl </w><w>en</w>"
+  expect rewritten_tei("a<lb/>b<lb/>c", "a¦c") == "a<lb/><lb/>c"
+}
+
+test "a reference stays as it's written, unless its character is changed" {
+  expect rewritten_tei("a&#254;a", "eþe") == "e&#254;e"
+  expect rewritten_tei("&#xFE;at &#254;at", "alþingi Þat") == "al&#xFE;ingi Þat"
+  expect rewritten_tei("&#254;<hi>&#97;</hi>&#254;", "þaþþ") == "&#254;<hi>&#97;</hi>&#254;þ"
+  expect rewritten_tei("a &lt; > ¦ b", "A < > ¦ B") == "A &lt; > ¦ B"
+}
+
+test "what's typed is written so that XML reads it" {
+  expect rewritten_tei("a b", "a &amp; > 'b'") == "a &amp;amp; &gt; 'b'"
+  expect rewritten_tei("a<!--\r\n--> b", "a\nb") == "a<!--\r\n-->\r\nb"
+  declaration = "<?xml version='1.0' encoding='US-ASCII'?>"
+  expect rewritten("{declaration}<p>a</p>", "þa", :tei) == "{declaration}<p>&#254;a</p>"
+}
+
+test "an edit is refused if the transcription wouldn't be well-formed, or read as it was typed" {
+  expect rewritten_tei("a<lb/>b", each("ab", "a,¦b")) is none
+  expect rewritten_tei("a <lb/>b", "ab") is none
+  expect rewritten_tei("a b", each("a¦b", "a\u{1}b")) is none
+  expect rewritten_tei("a<lb break='no'/>b", each("a b", "a-b")) is none
+  expect rewritten_tei("a ]] >", "a ]]>") is none
+  expect rewritten_tei("]] >", "") == ""
+}

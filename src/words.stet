@@ -166,3 +166,7 @@ pub fn spread(text: [Char], span: Span, over: [[Char]]) -> Span {
 pub fn is_word_at(text: [Char], at: Int) -> Bool {
   text.get(at) is some(found) and is_word_char(found)
 }
+
+pub fn is_inside_word(text: [Char], at: Int) -> Bool {
+  is_word_at(text, at - 1) and is_word_at(text, at)
+}

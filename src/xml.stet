@@ -64,6 +64,17 @@ pub fn first_char(text: [u8]) -> (Char, Size)? {
   (try referent(try text[1..end].utf8()), end + 1)
 }
 
+// Returns how to write a character in a document's text. If that isn't declared as UTF-8, only
+// ASCII is sure to be read as it's meant.
+pub fn escape(typed: Char, is_utf8: Bool) -> Text {
+  match typed {
+    '&' => "&amp;"
+    '<' => "&lt;"
+    '>' => "&gt;"
+    else => if is_utf8 or Int(typed) < 128 { "{typed}" } else { "&#{Int(typed)};" }
+  }
+}
+
 // Whether the value is `wanted`, however its characters are written.
 pub fn Attribute.has_value(self, wanted: Str) -> Bool {
   var at = 0
