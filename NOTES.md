@@ -92,6 +92,8 @@ With `--tei`, the rules under TEI, here and in README.md, replace the others whe
 - To move a `<` or a `¦` counts as adding one. A row may seem to do that if it swaps the words on
   either side of it.
 - What's typed in place of a `¦` goes before the markup, except for letters that begin the next word.
+- A row that puts a space where a word is divided comes back even if a hyphen there would leave the
+  space showing. A divided word can be deleted if its hyphen keeps the words on either side apart.
 - Markup isn't moved to make a row fit. If two tagged words are replaced by one, and lining up their
   letters leaves a tag inside it, the row comes back.
 - Each row is tried alone, and then the rest together. Both are judged in the text's current markup.

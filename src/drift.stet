@@ -272,10 +272,7 @@ pub fn settle(gathered: Reading, current: Reading, proposals: [Proposal]) -> Pla
 
   held = intended.conflicts.map(conflict => conflict?.reason)
   if current.chars == gathered.chars {
-    return plan.settle(current, List.filled_by(proposals.size, row => Proposal {
-      ..proposals[row],
-      held: held[row],
-    }))
+    return plan.settle(current, plan.with_holds(proposals, held))
   }
 
   versions = Versions(gathered.chars, intended, current.chars)

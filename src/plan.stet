@@ -6,12 +6,17 @@ import ./reading { Reading, text_of }
 import ./reconcile
 import ./rewrite { keeps_the_rest }
 import ./span { Span }
+import ./trial
 import ./words
 
 // Why a row comes back.
 pub table Reason | explanation: Str {
   contested      | "Another row changes this passage differently."
   makes_marker   | "What was typed would be read as a line marker, or as part of one."
+  forbidden      | "A row can't add or move a < or a ¦, or add a character that XML forbids."
+  ill_formed     | "With this edit, the file wouldn't be well-formed XML."
+  misread        | "Because of the markup here, the text wouldn't read as it was typed."
+  clash          | "With all of its edits, the file wouldn't be well-formed or read as typed."
   source_changed | "This passage has changed since it was gathered."
   look_alike     | "This passage can't be told from another that reads alike."
   missing        | "The file is gone, or is no longer UTF-8 text. Restore it, and apply this again."
@@ -50,8 +55,7 @@ pub spec fn Plan.only_edits(self, source: Reading) -> Bool {
     }
 }
 
-fn adds_marker(source: Reading, proposal: Proposal) -> Bool {
-  :markers(forms) = source.notation else return false
+fn adds_marker(source: Reading, proposal: Proposal, forms: [markers.Form]) -> Bool {
   shown = source.chars[proposal.excerpt.start..proposal.excerpt.end]
   markers.find(text_of(proposal.wanted), forms).size > markers.find(text_of(shown), forms).size
 }
@@ -88,7 +92,18 @@ fn without_outer_spaces(text: [Char], span: Span) -> Span {
 }
 
 fn hindrance(source: Reading, proposal: Proposal) -> Reason? {
-  proposal.held else if adds_marker(source, proposal) { Reason.makes_marker } else { none }
+  claim proposal.held is none or result == proposal.held
+
+  if proposal.held is not none { return proposal.held }
+  if source.notation is :markers(forms) {
+    return if adds_marker(source, proposal, forms) { Reason.makes_marker } else { none }
+  }
+
+  match try trial.objection(source, proposal.excerpt, proposal.wanted) {
+    :forbidden => Reason.forbidden
+    :ill_formed => Reason.ill_formed
+    :misread => Reason.misread
+  }
 }
 
 pub fn requests_for(source: Reading, proposals: [Proposal], held: [Reason?]) -> List<Request> {
@@ -144,8 +159,9 @@ pub fn settle(source: Reading, proposals: [Proposal]) -> Plan {
   }
 
   made = rewrite.rewrite(source, verdict.accepted) else {
-    // The edits form a marker with each other, or with text outside their excerpts.
-    return settle(source, hold_all(proposals, :makes_marker))
+    // The edits only fail together, or form a marker with text outside their excerpts.
+    reason = if source.notation is :tei { Reason.clash } else { Reason.makes_marker }
+    return settle(source, hold_all(with_holds(proposals, held), reason))
   }
 
   accepted = Patch(verdict.accepted)
@@ -160,4 +176,8 @@ pub fn hold_all(proposals: [Proposal], reason: Reason) -> List<Proposal> {
   claim result.size == proposals.size and every each in result { each.held is not none }
 
   proposals.map(proposal => Proposal { ..proposal, held: proposal.held else reason })
+}
+
+pub fn with_holds(proposals: [Proposal], held: [Reason?]) -> List<Proposal> {
+  List.filled_by(proposals.size, row => Proposal { ..proposals[row], held: held[row] })
 }

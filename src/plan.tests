@@ -64,3 +64,62 @@ test "any one row that comes back is accepted when it's tried alone" (
     expect text_of(again.made.chars).contains(text_of(conflict.offered))
   }
 }
+
+// Returns the root's new contents, and the rows that come back.
+fn planned_tei(contents: Str, rows: [(Size, Size, Text)]) -> (Text, List<Text>) {
+  plan = planned("<p>{contents}</p>", rows, :tei)
+  (copy plan.made.source.trim_prefix("<p>").trim_suffix("</p>"), plan.returned())
+}
+
+test "a row that adds what XML or a sheet can't have comes back alone" {
+  typed = each("b<", "<lb/>b", "b¦x", "b␁", "b\u{ffff}")
+  expect planned_tei("a b c", [(1, 1, typed), (2, 2, "C")]) == ("a b C", ["forbidden: b > {typed}"])
+}
+
+test "a row may keep or delete those that the text has" {
+  expect planned_tei("a &lt; b¦c␁d", [(0, 3, "A < B¦C␁D")]) == ("A &lt; B¦C␁D", [])
+  expect planned_tei("a &lt; b¦c␁d", [(0, 3, "a b c d")]) == ("a b c d", [])
+}
+
+test "a row that wouldn't read as it was typed comes back alone, wherever it is" {
+  (before, after) = (each("", "x <w>"), each("", " y"))
+  first = before.count("x")
+  text = "{before}a{if first > 0 { "</w>" } else { "" }}<lb/>b c-\n<lb break='no'/>d e"
+  rows: List<(Size, Size, Text)> = [
+    (first, first + 1, "ab"),
+    (first + 2, first + 2, "c d"),
+    (first + 3, first + 3, "E"),
+  ]
+
+  expect planned_tei(text + after, rows)
+    == (text.replace(" e", " E") + after, ["misread: a¦b > ab", "misread: cd > c d"])
+}
+
+test "a divided word can't be split there, and can only be deleted if that joins no others" {
+  text = "a b{each("", "-", "<pc>-</pc>")}\n<lb break='no'/>c d"
+  typed = each("b c", "b,↵c")
+  expect planned_tei(text, [(1, 1, typed)]) == (text, ["misread: bc > {typed}"])
+  expect planned_tei(text, [(0, 2, "a d")])
+    == if text.has('-') {
+      (text.replace("a b", "a ").replace("c d", "d"), [])
+    } else {
+      (text, ["misread: a bc d > a d"])
+    }
+}
+
+test "a row comes back alone if it would leave the file ill-formed" {
+  expect planned_tei("a b> c", [(1, 1, "b]]"), (2, 2, "C")]) == ("a b> C", ["ill_formed: b > b]]"])
+
+  // A row that has come back may show what's beyond the root.
+  source = Reading("<p>a b</p>\n", :tei)
+  outside = Proposal { excerpt: Span { start: 2, end: 4 }, wanted: "b↵c".char_list() }
+  plan = settle(source, [outside, Proposal { excerpt: Span { start: 0, end: 1 }, wanted: ['A'] }])
+  expect plan.made.source == "<p>A b</p>\n" and plan.conflicts[0]?.reason == :ill_formed
+}
+
+test "if edits only fail together, all of the text's rows come back" {
+  text = "a b]c> d e"
+  rows: List<(Size, Size, Text)> = [(1, 1, "b]"), (2, 2, ""), (3, 3, "D"), (4, 4, "<")]
+  expect planned_tei(text, rows)
+    == (text, ["clash: b > b]", "clash: c > ", "clash: d > D", "forbidden: e > <"])
+}

@@ -156,6 +156,13 @@ pub fn Reading.has_divider(self, position: Int) -> Bool {
   @places.get(position) is some(place) and place.start == place.end
 }
 
+// Returns the TEI markup that begins among these bytes.
+pub fn Reading.markup_in(self, bytes: Span) -> [Markup] {
+  first = @transcription.markup.partition_point(each => each.span.start < bytes.start)
+  end = @transcription.markup.partition_point(each => each.span.start < bytes.end)
+  @transcription.markup[first..end]
+}
+
 pub fn Reading.marker_texts(self) -> List<Text> {
   @markers.map(marker => copy @source[marker.start..marker.end])
 }

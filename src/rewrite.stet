@@ -101,7 +101,7 @@ fn spellings(source: Reading, change: Edit, steps: [align.Step]) -> List<Text> {
 }
 
 // Returns a splice for each part of the edit that has no marker in it.
-fn splices_for(source: Reading, change: Edit) -> List<Splice> {
+pub fn splices_for(source: Reading, change: Edit) -> List<Splice> {
   claim every each in result { stays_inside(source, each.span, change.span) }
 
   places = source.places[change.span.start..change.span.end]
@@ -131,6 +131,10 @@ fn splices_for(source: Reading, change: Edit) -> List<Splice> {
   found
 }
 
+pub fn spliced(text: Str, splices: [Splice]) -> Text {
+  splice.apply(text, splices).into_text() else panic("splices are whole characters")
+}
+
 // Returns the source with these edits, which are in order. Returns none if that wouldn't read as
 // the edits say, or have the same markers, or if it would have a flaw.
 pub fn rewrite(source: Reading, changes: [Edit]) -> Reading? {
@@ -147,8 +151,7 @@ pub fn rewrite(source: Reading, changes: [Edit]) -> Reading? {
   }
 
   splices = changes.flat_map(change => splices_for(source, change))
-  text = splice.apply(source.source, splices).into_text() else panic("splices are whole characters")
-  made = Reading(text, source.notation)
+  made = Reading(spliced(source.source, splices), source.notation)
   wanted = edits.applied(source.chars, edits.all_of(source.chars), changes)
   if made.flaw != source.flaw or made.chars != wanted { return none }
   if made.marker_texts() != source.marker_texts() { return none }
