@@ -156,7 +156,7 @@ fn Versions.new(gathered: [Char], intended: Plan, current: [Char]) -> Versions {
     gathered: Index(gathered),
     applied,
     current: Index(current),
-    accepted: intended.accepted,
+    accepted: intended.patch,
     since_gathered: Drift(gathered, current),
     since_applied,
     landmarks,
@@ -255,7 +255,7 @@ pub fn settle(gathered: Reading, current: Reading, proposals: [Proposal]) -> Pla
   // Whatever others have written is kept: the new text is the current one, with edits only to words
   // that the scholar saw in a row. That row wasn't in conflict in the text as it was gathered.
   claim result.only_edits(current)
-  claim every change in result.accepted.changes {
+  claim every change in result.accepted {
     any row, proposal in proposals {
       was_shown(change, proposal.excerpt, gathered, current)
         and plan.settle(gathered, proposals).conflicts[row] is none
@@ -267,7 +267,7 @@ pub fn settle(gathered: Reading, current: Reading, proposals: [Proposal]) -> Pla
   intended = plan.settle(gathered, proposals)
   if current == gathered { return intended }
   if current.chars == intended.made.chars {
-    return Plan { made: current, accepted: Patch([]), conflicts: intended.conflicts }
+    return Plan { made: current, accepted: [], patch: Patch([]), conflicts: intended.conflicts }
   }
 
   held = intended.conflicts.map(conflict => conflict?.reason)

@@ -1,4 +1,5 @@
 // Decides what becomes of the edited rows of one source.
+import ./dividers { with_lapses }
 import ./edits { Edit, Patch, edited, in_order }
 import ./markers
 import ./overlaps { Request }
@@ -39,19 +40,19 @@ pub data Conflict { reason: Reason, excerpt: Span, offered: List<Char>, unplaced
 
 pub data Plan {
   made: Reading,
-  accepted: Patch,
+  accepted: List<Edit>,
+  patch: Patch,                // the accepted edits, and the dividers that lapse with them
   conflicts: List<Conflict?>,  // for each proposal
 }
 
 // Whether the new text is `source` with the accepted edits, each made once, and nothing else.
 pub spec fn Plan.only_edits(self, source: Reading) -> Bool {
-  changes = @accepted.changes
-  in_order(changes)
-    and @made.chars == edited(source.chars, 0, source.chars.size, changes)
-    and if changes.is_empty() {
+  in_order(@accepted)
+    and @made.chars == edited(source.chars, 0, source.chars.size, with_lapses(source, @accepted))
+    and if @accepted.is_empty() {
       @made.source == source.source
     } else {
-      keeps_the_rest(source, changes, @made.source)
+      keeps_the_rest(source, @accepted, @made.source)
     }
 }
 
@@ -64,12 +65,12 @@ fn adds_marker(source: Reading, proposal: Proposal, forms: [markers.Form]) -> Bo
 fn carry_over(
   source: [Char],
   made: [Char],
-  accepted: Patch,
+  patch: Patch,
   proposal: Proposal,
   unmade: [Edit],
   reason: Reason,
 ) -> Conflict {
-  passage = accepted.follow(proposal.excerpt)
+  passage = patch.follow(proposal.excerpt)
   changes = (passage.changes + unmade).sorted_by(change => (change.span.start, change.span.end))
   wide = words.widen(made, passage.after)
   offered = made[wide.start..passage.after.start]
@@ -126,7 +127,7 @@ pub fn settle(source: Reading, proposals: [Proposal]) -> Plan {
 
   // Every edit is inside the excerpt of a row that doesn't come back. A held row does come back.
   claim result.conflicts.size == proposals.size
-  claim every change in result.accepted.changes {
+  claim every change in result.accepted {
     any row, proposal in proposals {
       result.conflicts[row] is none and proposal.excerpt.covers(change.span)
     }
@@ -142,7 +143,7 @@ pub fn settle(source: Reading, proposals: [Proposal]) -> Plan {
   claim if rewrite.rewrite(source, decided.accepted) is none {
     every conflict in result.conflicts { conflict is not none }
   } else {
-    result.accepted.changes == decided.accepted and every row, conflict in result.conflicts {
+    result.accepted == decided.accepted and every row, conflict in result.conflicts {
       (conflict is not none) == (decided.is_contested[row] or asked[row].is_held)
     }
   }
@@ -164,12 +165,12 @@ pub fn settle(source: Reading, proposals: [Proposal]) -> Plan {
     return settle(source, hold_all(with_holds(proposals, held), reason))
   }
 
-  accepted = Patch(verdict.accepted)
+  patch = Patch(with_lapses(source, verdict.accepted))
   conflicts = List.filled_by(proposals.size, row => held[row].map(reason => {
-    carry_over(source.chars, made.chars, accepted, proposals[row], verdict.unmade[row], reason)
+    carry_over(source.chars, made.chars, patch, proposals[row], verdict.unmade[row], reason)
   }))
 
-  Plan { made, accepted, conflicts }
+  Plan { made, accepted: verdict.accepted, patch, conflicts }
 }
 
 pub fn hold_all(proposals: [Proposal], reason: Reason) -> List<Proposal> {

@@ -123,3 +123,24 @@ test "if edits only fail together, all of the text's rows come back" {
   expect planned_tei(text, rows)
     == (text, ["clash: b > b]", "clash: c > ", "clash: d > D", "forbidden: e > <"])
 }
+
+test "a divider beside a row lapses with the word that it followed or led to" {
+  text = "<w>a</w><w>b</w><w>c</w>"
+  expect planned_tei(text, [(1, 1, "")]) == ("<w>a</w><w></w><w>c</w>", [])
+  expect planned_tei(text, [(1, 1, "(b)")]) == ("<w>a</w><w>(b)</w><w>c</w>", [])
+  expect planned_tei(text, [(0, 0, ""), (1, 1, ""), (2, 2, "C")]) == ("<w></w><w></w><w>C</w>", [])
+  expect planned_tei(text, [(0, 0, "a,"), (1, 1, "(b")]) == ("<w>a,</w><w>(b</w><w>c</w>", [])
+  expect planned_tei(text, [(0, 0, ""), (2, 2, "x"), (2, 2, "y")])
+    == ("<w></w><w>b</w><w>c</w>", ["contested: c > x", "contested: c > y"])
+}
+
+test "a divider that a row shows has to read as it was typed" {
+  typed = each("a,¦b", "a¦ b", "a¦")
+  expect planned_tei("a<lb/>b c", [(0, 1, typed), (2, 2, "C")])
+    == ("a<lb/>b C", ["misread: a¦b > {typed}"])
+}
+
+test "a row isn't made if it would join a word to one that it doesn't show" {
+  text = "a<lb/>b<lb break='no'/>c"
+  expect planned_tei(text, [(1, 1, "c")]) == (text, ["misread: bc > c"])
+}

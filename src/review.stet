@@ -156,7 +156,7 @@ fn Review.record(edit self, name: Str, before: Reading, settled: Plan) {
     @changes.push(Change { name, before: before.source, after: settled.made.source })
   }
 
-  for change in settled.accepted.changes {
+  for change in settled.accepted {
     place = "{sheet.one_line(name)}:{before.line_at(change.span.start)}"
     removed = text_of(before.chars[change.span.start..change.span.end])
     @edit_lines.push("{place}: [{removed}] → [{text_of(change.text)}]")

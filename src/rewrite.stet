@@ -1,5 +1,6 @@
 // Makes edits in a source, around its hidden markers.
 import ./align
+import ./dividers { with_lapses }
 import ./edits { Edit, edited }
 import ./reading { Reading, divider, line_break }
 import ./span { Span }
@@ -147,12 +148,12 @@ pub fn rewrite(source: Reading, changes: [Edit]) -> Reading? {
   claim if result is some(made) { made.flaw == source.flaw }
   claim if result is some(made) { made.marker_texts() == source.marker_texts() }
   claim if result is some(made) {
-    made.chars == edited(source.chars, 0, source.chars.size, changes)
+    made.chars == edited(source.chars, 0, source.chars.size, with_lapses(source, changes))
   }
 
   splices = changes.flat_map(change => splices_for(source, change))
   made = Reading(spliced(source.source, splices), source.notation)
-  wanted = edits.applied(source.chars, edits.all_of(source.chars), changes)
+  wanted = edits.applied(source.chars, edits.all_of(source.chars), with_lapses(source, changes))
   if made.flaw != source.flaw or made.chars != wanted { return none }
   if made.marker_texts() != source.marker_texts() { return none }
   made

@@ -115,7 +115,7 @@ test "what's typed is written so that XML reads it" {
 }
 
 test "an edit is refused if the transcription wouldn't be well-formed, or read as it was typed" {
-  expect rewritten_tei("a<lb/>b", each("ab", "a,¦b")) is none
+  expect rewritten_tei("a<lb/>b", "ab") is none
   expect rewritten_tei("a <lb/>b", "ab") is none
   expect rewritten_tei("a b", each("a¦b", "a\u{1}b")) is none
   expect rewritten_tei("a<lb break='no'/>b", each("a b", "a-b")) is none

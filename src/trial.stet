@@ -1,5 +1,6 @@
 // Tries one row's edits to a TEI transcription by themselves, so that a row that can't be made
 // doesn't hold back the others. `rewrite` still checks the whole of the new text.
+import ./dividers
 import ./edits { Edit }
 import ./overlaps { joint }
 import ./reading { Reading, divider }
@@ -68,6 +69,12 @@ pub fn objection(source: Reading, excerpt: Span, wanted: [Char]) -> Objection? {
   if splices.any(each => splits_at_break(source, each)) { return :misread }
   (part, made) = try_out(source, changes, splices)
   if made.flaw is not none { return :ill_formed }
-  if made.chars != edits.applied(source.chars, part, changes) { return :misread }
+
+  // A divider that the row shows has to read as it was left, but one beside the row may lapse.
+  effects = dividers.with_lapses(source, changes).filter(each => {
+    changes.has(each) or each.span.end <= excerpt.start or excerpt.end <= each.span.start
+  })
+
+  if made.chars != edits.applied(source.chars, part, effects) { return :misread }
   none
 }
