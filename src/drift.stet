@@ -3,7 +3,7 @@
 import ./edits { Edit, Patch }
 import ./overlaps { Request, find_sites, joint }
 import ./passages { Index, occurs_at, occurs_only_at }
-import ./plan { Plan, Proposal, Reason }
+import ./plan { Conflict, Plan, Proposal, Reason }
 import ./reading { Reading }
 import ./span { Span }
 import ./words
@@ -247,18 +247,25 @@ fn displaced(proposal: Proposal, patch: Patch, current: [Char], reason: Reason) 
   Proposal { excerpt, wanted, held: reason, unplaced: proposal.wanted }
 }
 
+// Returns why a row has to come back, whatever markup its text has now.
+fn lasting_reason(conflict: Conflict?) -> Reason? {
+  reason = (try conflict).reason
+  if reason.depends_on_markup() { none } else { reason }
+}
+
 // The proposals are for `gathered`, and the plan is for `current`. It leaves out any row whose
 // edits have been made already.
 pub fn settle(gathered: Reading, current: Reading, proposals: [Proposal]) -> Plan {
   claim if current == gathered { result == plan.settle(gathered, proposals) }
 
   // Whatever others have written is kept: the new text is the current one, with edits only to words
-  // that the scholar saw in a row. That row wasn't in conflict in the text as it was gathered.
+  // that the scholar saw in a row. In the text as it was gathered, nothing stood in that row's way,
+  // unless it was TEI's markup.
   claim result.only_edits(current)
   claim every change in result.accepted {
     any row, proposal in proposals {
       was_shown(change, proposal.excerpt, gathered, current)
-        and plan.settle(gathered, proposals).conflicts[row] is none
+        and lasting_reason(plan.settle(gathered, proposals).conflicts[row]) is none
     }
   }
 
@@ -266,17 +273,18 @@ pub fn settle(gathered: Reading, current: Reading, proposals: [Proposal]) -> Pla
   // because its rival's passage has changed.
   intended = plan.settle(gathered, proposals)
   if current == gathered { return intended }
-  if current.chars == intended.made.chars {
+  reasons = intended.conflicts.map(conflict => conflict?.reason)
+  held = intended.conflicts.map(conflict => lasting_reason(conflict))
+  if current.chars == intended.made.chars and (current.chars != gathered.chars or held == reasons) {
     return Plan { made: current, accepted: [], patch: Patch([]), conflicts: intended.conflicts }
   }
 
-  held = intended.conflicts.map(conflict => conflict?.reason)
   if current.chars == gathered.chars {
     return plan.settle(current, plan.with_holds(proposals, held))
   }
 
   versions = Versions(gathered.chars, intended, current.chars)
-  rows = plan.requests_for(gathered, proposals, held)
+  rows = plan.requests_for(gathered, proposals, reasons)
   fates = rows.map(row => versions.fate_of(row))
   is_copied = find_copied(gathered.chars, rows, fates)
   var relocated = List<Proposal>()
@@ -284,7 +292,7 @@ pub fn settle(gathered: Reading, current: Reading, proposals: [Proposal]) -> Pla
     invariant every moved in relocated {
       moved.held is not none or any at, each in proposals {
         is_the_one_place(gathered.chars, each.excerpt, current.chars, moved.excerpt)
-          and intended.conflicts[at] is none
+          and held[at] is none
       }
     }
 

@@ -5,15 +5,20 @@ const bar = Notation.markers(["|"])
 
 // Each row has the first and last words of its excerpt, and how it should read. Returns the new
 // text, and the rows that come back.
-fn outcome(gathered: Str, current: Str, rows: [(Size, Size, Text)]) -> (Text, List<Text>) {
-  source = Reading(gathered, bar)
+fn outcome(
+  gathered: Str,
+  current: Str,
+  rows: [(Size, Size, Text)],
+  notation: Notation = bar,
+) -> (Text, List<Text>) {
+  source = Reading(gathered, notation)
   all = words.find(source.chars)
   proposals = rows.map(((first, last, wanted)) => Proposal {
     excerpt: all[first].hull(all[last]),
     wanted: wanted.char_list().map(each => reading.shown(each)),
   })
 
-  settled = settle(source, Reading(current, bar), proposals)
+  settled = settle(source, Reading(current, notation), proposals)
   returned = settled.conflicts.filter_map(each => {
     conflict = try each
     "{conflict.reason}: {text_of(conflict.offered)}"
@@ -314,4 +319,31 @@ test "however clauses are moved, an edit is made once in its own clause, or its 
   (made, returned) = outcome(gathered, current, [row])
   expect made == if returned.is_empty() { revised(amended) } else { current }
   if law[mine].is_repealed { expect returned.size == 1 }
+}
+
+test "if only a transcription's markup has changed, the edits are made and the new markup stays" {
+  current = "<p><w>a</w> <w>k<ex>&#254;</ex>r<note>n</note></w> <w>a</w> k-\n<lb break='no'/>þr</p>"
+  expect outcome("<p>a kþr a kþr</p>", current, [(1, 1, "kþur"), (3, 3, "Kþr")], :tei).0
+    == current.replace("4;<", "4;u<").replace("k-", "K-")
+}
+
+test "a row is judged by the markup that its text has now" {
+  (marked, plain) = ("<p>a <lb/>b c d e f g h i", "<p>a b c d e f g h i")
+  ending = each("</p>", " j</p>")
+  expect outcome("{marked}</p>", plain + ending, [(0, 1, "ab")], :tei)
+    == (plain.replace("a b", "ab") + ending, [])
+  expect outcome("{plain}</p>", marked + ending, [(0, 1, "ab"), (2, 2, "C")], :tei)
+    == (marked.replace(" c", " C") + ending, ["misread: ab"])
+}
+
+test "new markup doesn't let a contradicted row win" {
+  current = "<p>a b c</p>"
+  expect outcome("<p>a <lb/>b c</p>", current, [(0, 1, "ab"), (1, 1, "x")], :tei)
+    == (current, ["contested: ab", "contested: x"])
+}
+
+test "a row whose divider lapsed is seen to have been made" {
+  current = "<p>a<lb/>b,<lb/>c d e f g h i {each("j", "x")}</p>"
+  expect outcome("<p>a<lb/>b<lb/>c d e f g h i j</p>", current, [(1, 1, "b,")], :tei)
+    == (current, [])
 }

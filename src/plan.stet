@@ -25,6 +25,9 @@ pub table Reason | explanation: Str {
   in_use         | "Another program is writing to the file. Once it's done, apply this again."
 }
 
+// Whether a change to a transcription's markup alone might let the row be made.
+pub fn Reason.depends_on_markup(self) -> Bool { self is :ill_formed | :misread | :clash }
+
 // An edited row. It's `held` if it's already known that it can't be accepted. `unplaced` is what
 // the scholar wrote, if that was for a passage that's no longer there.
 pub data Proposal {
