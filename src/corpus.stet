@@ -4,6 +4,7 @@ import io
 import ./journal
 import ./nesting
 import ./origin { Origin }
+import ./reading { Notation, Reading }
 import ./review { Found }
 import ./sheet
 
@@ -61,22 +62,47 @@ fn warn(message: Str) { io.print_error("concord: {sheet.one_line(message)}") }
 
 fn is_hidden(name: Str) -> Bool { name.starts_with(".") or name.contains("/.") }
 
-// Passes on each text and its name, in the order of their names.
-pub fn Corpus.each_text(self, visit: fn(Str, Str)) {
+// Passes on each text and its name, in the order of their names. Returns false if a transcription
+// was skipped because of a flaw.
+pub fn Corpus.each_text(self, notation: Notation, visit: fn(Str, Reading)) -> Bool {
+  var is_flawless = true
   for entry in @folder.walk("", below => not is_hidden(below)) {
     if is_hidden(entry.name) or entry.stat.kind is :folder { continue }
+    if notation is :tei and not entry.name.ends_with(".xml") { continue }
     if entry.stat.kind is not :file {
       warn("skipped {entry.name}: it isn't a regular file")
       continue
     }
 
     text = @folder.read_text(entry.name) catch io.Error { reason: :not_utf8, .. } {
-      warn("skipped {entry.name}: it isn't UTF-8 text")
+      if notation is :tei {
+        line = utf8_line_count(@folder.read(entry.name)) + 1
+        warn("skipped {entry.name}:{line}: it isn't UTF-8 text")
+        is_flawless = false
+      } else {
+        warn("skipped {entry.name}: it isn't UTF-8 text")
+      }
+
       continue
     }
 
-    if not sheet.is_sheet(text) { visit(entry.name, text) }
+    if sheet.is_sheet(text) { continue }
+    source = Reading(text, notation)
+    if source.flaw is some(flaw) {
+      warn("skipped {entry.name}:{flaw.line}: {flaw.message}")
+      is_flawless = false
+    } else {
+      visit(entry.name, source)
+    }
   }
+
+  is_flawless
+}
+
+// Returns how many lines come before the first that isn't UTF-8.
+fn utf8_line_count(contents: [u8]) -> Size {
+  lines = contents.split('\n').list()
+  lines.find_where(line => line.utf8() is none) else lines.size
 }
 
 // A commit replaces a file and doesn't write to it, so the system wouldn't enforce its permissions.

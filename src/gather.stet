@@ -15,12 +15,12 @@ pub fn Concordance.new(take query: words.Query, context: Size, notation: Notatio
   Concordance { made_from: Origin { notation, sources: [] }, query, context }
 }
 
-pub fn Concordance.add(edit self, name: Str, text: Str) {
-  source = Reading(text, @made_from.notation)
+pub fn Concordance.add(edit self, name: Str, source: Reading) {
   found = @query.occurrences(source.chars, @context)
   if found.is_empty() { return }
 
-  @made_from.sources.push(Source { name, text, excerpts: found.map(each => each.excerpt) })
+  excerpts = found.map(each => each.excerpt)
+  @made_from.sources.push(Source { name, text: source.source, excerpts })
   for each in found {
     word = text_of(source.chars[each.word.start..each.word.end])
     after = text_of(source.chars[each.word.end..each.excerpt.end])

@@ -7,6 +7,7 @@ import ./corpus { Corpus }
 import ./gather { Concordance }
 import ./journal
 import ./markers
+import ./reading { Notation }
 import ./review { Review }
 import ./sheet
 import ./words
@@ -21,10 +22,16 @@ type Command =
 type Patterns = List<words.Pattern> where it.size > 0
 
 data Gather {
-  out: cli.File,                // the sheet to make
-  context: Size = 5,            // how many words to show on each side
-  match_case: Bool,             // tell capitals from small letters
+  out: cli.File,  // the sheet to make
+  context: Size = 5,  // how many words to show on each side
+  match_case: Bool,  // tell capitals from small letters
   markers: List<markers.Form>,  // what a line marker looks like, if not <lb*/>, <cb*/> or <pb*/>
+  tei: Bool,  // read only .xml files, as TEI transcriptions, and hide their markup
+} where not tei or markers.is_empty(), "--tei can't be used with --marker"
+
+fn Gather.notation(self) -> Notation {
+  if @tei { return :tei }
+  :markers(if @markers.is_empty() { markers.tei } else { @markers })
 }
 
 data Apply {
@@ -79,10 +86,10 @@ fn run_gather(folder: Path, patterns: Patterns, options: Gather) -> Outcome {
   claim never uses journal.commit
 
   texts = Corpus.open(folder)
-  forms = if options.markers.is_empty() { markers.tei } else { options.markers }
-  var concordance =
-    Concordance(words.Query(patterns, options.match_case), options.context, :markers(forms))
-  texts.each_text((name, text) => concordance.add(name, text))
+  notation = options.notation()
+  query = words.Query(patterns, options.match_case)
+  var concordance = Concordance(query, options.context, notation)
+  is_flawless = texts.each_text(notation, (name, source) => concordance.add(name, source))
   found = concordance.made_from
   if found.sources.is_empty() {
     Console.print("No occurrences were found, so no sheet was made.")
@@ -93,7 +100,7 @@ fn run_gather(folder: Path, patterns: Patterns, options: Gather) -> Outcome {
   occurrences = found.row_count().with_noun("occurrence", "occurrences")
   sources = found.sources.size.with_noun("text", "texts")
   Console.print("Gathered {occurrences} from {sources} into {options.out.text()}.")
-  finished(texts)
+  if is_flawless { finished(texts) } else { :needs_attention }
 }
 
 // Returns the name of the new sheet.

@@ -21,6 +21,7 @@ pub table Reason | explanation: Str {
   source_changed | "This passage has changed since it was gathered."
   look_alike     | "This passage can't be told from another that reads alike."
   missing        | "The file is gone, or is no longer UTF-8 text. Restore it, and apply this again."
+  flawed         | "The file is now ill-formed, or shows an entity. Mend it, and apply this again."
   protected      | "You may not change the file. Once you may, apply this again."
   in_use         | "Another program is writing to the file. Once it's done, apply this again."
 }

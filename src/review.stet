@@ -132,15 +132,20 @@ fn Review.add(edit self, name: Str, gathered: Reading, found: Found, proposals: 
         and is_confined(change, gathered, proposals.map(each => each.excerpt)))
   }
 
-  match found {
+  reason: plan.Reason = match found {
     :text(text) => {
       current = Reading(text, gathered.notation)
-      @record(name, current, drift.settle(gathered, current, proposals))
+      if current.flaw is none {
+        @record(name, current, drift.settle(gathered, current, proposals))
+        return
+      }
+
+      :flawed
     }
-    :unavailable(reason) => {
-      @record(name, gathered, plan.settle(gathered, plan.hold_all(proposals, reason)))
-    }
+    :unavailable(why) => why
   }
+
+  @record(name, gathered, plan.settle(gathered, plan.hold_all(proposals, reason)))
 }
 
 fn Review.record(edit self, name: Str, before: Reading, settled: Plan) {
