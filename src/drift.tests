@@ -1,5 +1,5 @@
 import ./reading { Notation, text_of }
-import ./samples { Gap, Phrase, Word }
+import ./samples { Gap, Phrase, Retyping, Scrap, Word, transcription }
 
 const bar = Notation.markers(["|"])
 
@@ -346,4 +346,33 @@ test "a row whose divider lapsed is seen to have been made" {
   current = "<p>a<lb/>b,<lb/>c d e f g h i {each("j", "x")}</p>"
   expect outcome("<p>a<lb/>b<lb/>c d e f g h i j</p>", current, [(1, 1, "b,")], :tei)
     == (current, [])
+}
+
+test "whatever rows do to a transcription, and whatever has become of it, its markup stays" (
+  gathered: List<Scrap>,
+  added: Scrap?,
+  added_at: u8,
+  retypings: List<Retyping>,
+) {
+  source = Reading(transcription(gathered), :tei)
+  proposals = retypings.map(each => {
+    (excerpt, wanted) = each.row(source.chars, words.find(source.chars))
+    Proposal { excerpt, wanted }
+  })
+
+  var scraps = copy gathered
+  if added is some(scrap) { scraps.insert(Int(added_at) % (scraps.size + 1), scrap) }
+  current = Reading(transcription(scraps), :tei)
+  settled = settle(source, current, proposals)
+  afresh = Reading(settled.made.source, :tei)
+  expect afresh.flaw is none and afresh.marker_texts() == current.marker_texts()
+  expect not afresh.source.contains("¦")
+
+  // The rows that come back can be applied in their turn.
+  returned = settled.conflicts.filter_map(each => {
+    conflict = try each
+    Proposal { excerpt: conflict.excerpt, wanted: conflict.offered }
+  })
+
+  expect plan.settle(afresh, returned).made.marker_texts() == current.marker_texts()
 }
