@@ -18,7 +18,7 @@ ALTERNATIVES = "abbr sic orig".split()
 INSIDE_WORDS = "ex hi c g add supplied unclear subst choice expan corr reg".split()
 LEAVES = ["a", "b", "ok", "&#254;", "é", " ", " ", "\n", "-", ",", "]", ">", "&amp;", "&lt;"]
 LEAVES += ["<lb/>", "<lb n='>'/>", "<pb break='no'/>", "-\n <lb break='no'/>", "<!--a-->", "<?a?>"]
-LEAVES += ["<![CDATA[<a>]]>", "&#32;", "&#x2d;"]
+LEAVES += ["<![CDATA[<a>]]>", "&#32;", "&#x2d;", "&#xd;", "\t"]
 TYPED = ["", "", "a", "x", "þ", " ", " y ", ",", "-", "↵", "]", "]]", ">", "&", "<", "¦"]
 TAG = re.compile(r"<!--.*?-->|<!\[CDATA\[.*?]]>|<(?:[^>']|'[^']*')*>")
 
@@ -53,10 +53,10 @@ def read(document):
     parser.CharacterDataHandler = lambda text: hidden[-1] or in_cdata or parts.append(text)
     parser.Parse(document.encode(), True)
 
-    division = re.compile(rf"(?:{ENDS}*-)?[ \n{ENDS}{JOINS}]*{JOINS}[ \n{ENDS}]*")
+    division = re.compile(rf"(?:{ENDS}*-)?[ \t\r\n{ENDS}{JOINS}]*{JOINS}[ \t\r\n{ENDS}]*")
     absorbed = re.sub(f"[{ENDS}{JOINS}]", "", "".join(division.findall("".join(parts))))
     text = re.sub(rf"(?<=\w){ENDS}+(?=\w)", "¦", division.sub("", "".join(parts)))
-    return text.replace(ENDS, "").replace("\n", "↵"), absorbed
+    return text.replace(ENDS, "").translate(str.maketrans("\n\r\t", "↵␍␉")), absorbed
 
 
 def contents(depth=0):
