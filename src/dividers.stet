@@ -51,7 +51,7 @@ pub fn with_lapses(source: Reading, changes: [Edit]) -> List<Edit> {
   // All that's added is the deletion of dividers, and only TEI has those.
   claim every change in changes { result.has(change) }
   claim every each in result { changes.has(each) or is_lapse(source, each) }
-  claim if source.notation is not :tei { result == changes }
+  claim if source.notation is not :tei or changes.is_empty() { result == changes }
 
   var all = List<Edit>()
   for at, change in changes {

@@ -5,7 +5,7 @@ import ./markers
 import ./overlaps { Request }
 import ./reading { Reading, text_of }
 import ./reconcile
-import ./rewrite { keeps_the_rest }
+import ./rewrite { keeps_the_rest, reads_back }
 import ./span { Span }
 import ./trial
 import ./words
@@ -57,6 +57,7 @@ pub spec fn Plan.only_edits(self, source: Reading) -> Bool {
       @made.source == source.source
     } else {
       keeps_the_rest(source, @accepted, @made.source)
+        and reads_back(source, @accepted, @made.source)
     }
 }
 
@@ -152,12 +153,23 @@ pub fn settle(source: Reading, proposals: [Proposal]) -> Plan {
     }
   }
 
+  // A contradiction is always the reason given, so it's never taken for a matter of markup.
+  claim every row, conflict in result.conflicts {
+    if decided.is_contested[row] or proposals[row].held == :contested {
+      conflict?.reason == :contested
+    }
+  }
+
   var held = proposals.map(each => hindrance(source, each))
   verdict = reconcile.reconcile(source.chars, requests_for(source, proposals, held))
   spec hindered = held
   for row, is_contested in verdict.is_contested {
     invariant held.size == hindered.size and every at, reason in held {
       (reason is not none) == (hindered[at] is not none or (at < row and verdict.is_contested[at]))
+    }
+
+    invariant every at, reason in held {
+      reason == if at < row and verdict.is_contested[at] { :contested } else { hindered[at] }
     }
 
     if is_contested { held[row] = :contested }

@@ -90,7 +90,7 @@ pub fn Reading.new(take source: Text, notation: Notation) -> Reading {
   (transcription, flaw) = if is_tei { transcribe(source) } else { (Transcription {}, none) }
   hidden = match notation {
     :markers(forms) => markers.find(source, forms)
-    :tei => transcription.markup.map(each => each.span)
+    :tei => transcription.spans(source.size)
   }
 
   var chars = List<Char>(), places = List<Span>(), line_starts = List<Size>()

@@ -6,7 +6,7 @@ import ./journal { Change }
 import ./origin { Origin, Source }
 import ./plan { Conflict, Plan, Proposal }
 import ./reading { Reading, text_of, word_end, word_start }
-import ./rewrite { keeps_the_rest }
+import ./rewrite { keeps_the_rest, reads_back }
 import ./sheet { EditedRow }
 import ./span { Span }
 
@@ -42,12 +42,15 @@ spec fn was_edited(
   }
 }
 
-// Whether the file keeps all of its bytes, but for edits to what these excerpts showed.
+// Whether the file keeps all of its bytes, but for edits to what these excerpts showed, and has no
+// flaw before or after.
 spec fn is_confined(change: Change, gathered: Reading, excerpts: [Span]) -> Bool {
   current = Reading(change.before, gathered.notation)
   any accepted: List<Edit> {
     accepted.size > 0
       and keeps_the_rest(current, accepted, change.after)
+      and current.flaw is none
+      and reads_back(current, accepted, change.after)
       and every each in accepted {
         any excerpt in excerpts { was_shown(each, excerpt, gathered, current) }
       }
@@ -115,7 +118,11 @@ pub fn Review.new(
     gathered = Reading(source.text, made_from.notation)
     proposals = proposals_in(gathered, source, first, rows[start..end])
     if not proposals.is_empty() {
+      spec earlier = review.changes
       review.add(source.name, gathered, examine(source.name), proposals)
+      prove every change in review.changes {
+        earlier.has(change) or is_from_rows(change, made_from, index, rows)
+      }
     }
 
     first += source.excerpts.size

@@ -24,6 +24,15 @@ pub spec fn keeps_the_rest(source: Reading, changes: [Edit], made: [u8]) -> Bool
   }
 }
 
+// Whether the new text, when it's read afresh, has no new flaw, has the same markers, and reads as
+// the edits say.
+pub spec fn reads_back(source: Reading, changes: [Edit], made: Text) -> Bool {
+  afresh = Reading(made, source.notation)
+  afresh.flaw == source.flaw
+    and afresh.marker_texts() == source.marker_texts()
+    and afresh.chars == edited(source.chars, 0, source.chars.size, with_lapses(source, changes))
+}
+
 // Returns the byte where text goes that's added before the character at `position`. If there's a
 // marker there, the text goes with the word or the line that it ends, and otherwise after it.
 fn insertion_point(source: Reading, position: Size) -> Size {
@@ -144,8 +153,7 @@ pub fn rewrite(source: Reading, changes: [Edit]) -> Reading? {
   claim if result is some(made) and changes.is_empty() { made.source == source.source }
 
   // These are checked on every call, by reading the new text afresh.
-  claim if result is some(made) { made == Reading(made.source, source.notation) }
-  claim if result is some(made) { made.flaw == source.flaw }
+  claim if result is some(made) { reads_back(source, changes, made.source) }
   claim if result is some(made) { made.marker_texts() == source.marker_texts() }
   claim if result is some(made) {
     made.chars == edited(source.chars, 0, source.chars.size, with_lapses(source, changes))

@@ -1,5 +1,5 @@
 // Finds the markup in a TEI transcription.
-import ./span { Span }
+import ./span { Span, are_separate }
 import ./xml { Attribute }
 
 // What a piece of markup does to the letters on either side. `plain_form` is other markup that does
@@ -42,6 +42,22 @@ pub data Transcription {
 
 fn Transcription.add(edit self, span: Span, effect: Effect) {
   @markup.push(Markup { span, effect })
+}
+
+// Returns the bytes that each piece of markup takes up, in a source of this size.
+pub fn Transcription.spans(self, size: Size) -> List<Span> {
+  claim are_separate(result, size)
+
+  var found = List<Span>(), at = 0
+  for each in @markup {
+    invariant at <= size and are_separate(found, at)
+
+    if not (at <= each.span.start < each.span.end <= size) { panic("markup never overlaps") }
+    found.push(each.span)
+    at = each.span.end
+  }
+
+  found
 }
 
 // Fails if the source isn't well-formed, or would show an entity whose text isn't known.
