@@ -70,7 +70,8 @@ for addition in ["<pb/>", "<head>Upphaf</head>\n"]:
 write(original)
 Path("split").write_bytes(gathered.replace(b"konungr", b"kon ungr"))
 run("apply", "sagas", "split", "--conflicts", "again", expected=1)
-split = [text.replace(">konungr</w", ">kon ungr</w").replace("onung<", "on ung<") for text in original]
-assert read() == split
+assert read() == [
+    text.replace(">konungr</w", ">kon ungr</w").replace("onung<", "on ung<") for text in original
+]
 divided = sum(text.count("break=") for text in original)
 assert Path("again").read_bytes().count(b"# Without your edit") == divided

@@ -38,7 +38,8 @@ def read(document):
 
     def start(full_name, attributes):
         name = full_name.split(":")[-1]
-        hidden.append(hidden[-1] or name in HIDDEN or name in ALTERNATIVES and names[-1] == "choice")
+        is_passed_over = name in ALTERNATIVES and names[-1] == "choice"
+        hidden.append(hidden[-1] or name in HIDDEN or is_passed_over)
         names.append(name)
         tag(name, attributes.get("break") == "no")
 
@@ -96,7 +97,7 @@ def excerpt_of(row):
 
 
 def gather(documents, context):
-    """Checks a sheet of every word. Returns its rows by text, each with its place in the reading."""
+    """Checks a sheet of every word. Returns its rows by text, each with the place it shows."""
     shutil.rmtree("c", ignore_errors=True)
     os.mkdir("c")
     for sheet in "sheet", "again":
@@ -130,6 +131,10 @@ def without_lapsed(text):
     return re.sub(r"(?<![\w¦])¦+|¦+(?![\w¦])|¦(?=¦)", "", text)
 
 
+def shape_of(text):
+    return re.sub(r"\w", "a", text)
+
+
 def check_edits(context):
     """Edits one or two rows in each text, far enough apart that they can't contradict."""
     documents = {f"{number}.xml": f"<TEI>{contents()}</TEI>" for number in range(TEXTS)}
@@ -155,12 +160,13 @@ def check_edits(context):
         for (start, end), typed in reversed(rows):
             made = [(each[:start] + typed + each[end:], back) for each, back in outcomes]
             is_edited = typed != text[start:end]
-            outcomes = [(each, back + is_edited) for each, back in outcomes] + made * (typed in new_text)
+            outcomes = [(each, back + is_edited) for each, back in outcomes]
+            outcomes += made if typed in new_text else []
         wanted = [(without_lapsed(each), back) for each, back in outcomes]
         assert (new_text, returned.count(name)) in wanted, (before, rows, after)
 
-        # Letters can always be added or changed, so long as no word loses any.
-        if all(re.sub(r"\w", "a", typed) == re.sub(r"\w", "a", text[a:b]) for (a, b), typed in rows):
+        # A letter can always be changed for another.
+        if all(shape_of(typed) == shape_of(text[start:end]) for (start, end), typed in rows):
             assert name not in returned, (before, rows)
 
     count = sum(map(len, edits.values()))
@@ -172,5 +178,5 @@ for context in 0, 1, 2:
     check_edits(context)
 
 # The program and expat agree on which damaged documents are well-formed.
-DAMAGE = ["", "<", ">", "/", "&", ";", "'", '"', "--", "]]>", "?", "=", " ", "#", "<a>", "</w>", "1"]
+DAMAGE = [*"<>/&;'\"?= #1", "", "--", "]]>", "<a>", "</w>"]
 gather({f"{n}.xml": altered(f"<TEI>{contents()}</TEI>", DAMAGE).strip() for n in range(TEXTS)}, 1)
