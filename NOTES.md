@@ -97,6 +97,7 @@ With `--tei`, the rules under TEI, here and in README.md, replace the others whe
 - Markup isn't moved to make a row fit. If two tagged words are replaced by one, and lining up their
   letters leaves a tag inside it, the row comes back.
 - Each row is tried alone, and then the rest together. Both are judged in the text's current markup.
+  If a row could only be made because that had changed, a second apply sends it back.
 
 ### Committing
 - A commit is recoverable in both senses: it's rolled back after a crash, and can be undone later.
