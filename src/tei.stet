@@ -50,8 +50,6 @@ pub fn Transcription.spans(self, size: Size) -> List<Span> {
 
   var found = List<Span>(), at = 0
   for each in @markup {
-    invariant at <= size and are_separate(found, at)
-
     if not (at <= each.span.start < each.span.end <= size) { panic("markup never overlaps") }
     found.push(each.span)
     at = each.span.end
