@@ -1,12 +1,13 @@
 # Notes
 
 ## Open questions
-- **Does a `¦` just outside a row's excerpt have to stay, for the row to read as I typed it?** Taken
-  as no, since the row doesn't show it. So with `--context 0`, konungr can be deleted from
-  `ok¦konungr¦fór`, or have a comma put after it. A `¦` that the row shows has to read as it's left.
-- **What if a transcription isn't UTF-8?** Taken as not well-formed, so gather names its line and
-  exits with 1. One that only declares another encoding is read as UTF-8, and anything but ASCII that
-  I type there is written as a reference, such as `&#254;`, so that other programs read it rightly.
+- **What if rows of different sheets contradict each other, though each would be made alone?** Taken
+  as for rows of one sheet, so they all come back (rule 2). That includes edits that touch, an edit
+  among words that another row seems to have moved, and what may be one addition in two places.
+- **What if the sheets' edits to a text only fail together,** by forming a marker or breaking its XML?
+  Taken as for one sheet, so all of that text's edited rows come back (rules 4, 10 and 11).
+- **In a changed text, may one sheet's rows show that another's edit would land in a copy?** Taken as
+  yes, as for rows of one sheet. That row comes back, though its sheet alone would edit the copy.
 
 ## Rules that must always hold
 1. An edit that I make in several overlapping excerpts is made once in the text.
@@ -21,6 +22,7 @@
 10. With `--tei`, a well-formed file stays well-formed, and keeps all of its markup, byte for byte and
     in order.
 11. An edit that's made reads in a fresh sheet just as I typed it.
+12. The order in which I name the sheets makes no difference to the texts.
 
 ## Other rules
 
@@ -81,14 +83,32 @@ With `--tei`, the rules under TEI, here and in README.md, replace the others whe
 - Applying a sheet again doesn't repeat its edits, and doesn't replace its conflicts sheet.
 - The rows of a file that's missing, read-only or open for writing come back.
 
+### Several sheets
+- Sheets share a text if both were gathered with a row in it, even one that's since been deleted. They
+  were made from different versions if any byte differs, even in a marker.
+- Markers are the same if they're the same forms, in any order, whether they were given or the default.
+- A sheet that's named twice counts once, and so does a copy of it with the same rows.
+- An error names one sheet, or one pair, even if there are more. With one sheet, it needn't name it.
+- Where several sheets have edited rows in a text, those that come back are in the text's order.
+- If one sheet's edits to a text fail together, only that sheet's rows there come back.
+- A word that only a third sheet edits still keeps two like additions apart. If one sheet makes both,
+  they're judged as if it were applied alone.
+- A row's edit has already been made if that's seen with its own sheet alone, or with all of them. So
+  the sheets can be applied again, and one of them may have been applied before.
+
 ### TEI
 - A text's name ends in `.xml`, in small letters. The warning for a skipped one gives just one flaw.
 - Well-formed means as in XML 1.0, with no check of namespaces. So a named entity other than XML's
   five may be in hidden markup, but only if the file has a DOCTYPE.
+- A transcription that isn't UTF-8 isn't well-formed, so gather names its line and exits with 1. One
+  that only declares another encoding is read as UTF-8, and anything but ASCII that I type there is
+  written as a reference, such as `&#254;`, so that other programs read it rightly.
 - White space is the space, the tab, CR and LF. At a `break="no"`, a reference to one of those or to
   `-` is hidden as that character is. One stretch of such breaks hides one hyphen, and no white space
   before it. The attribute has no prefix, and its value is exactly `no`.
 - A text's own `¦` is shown as it is. It can be kept or deleted, like an `&lt;`.
+- A `¦` that a row shows has to read as it's left, but one just outside its excerpt needn't stay. So
+  with `--context 0`, konungr can be deleted from `ok¦konungr¦fór`, or have a comma put after it.
 - To move a `<` or a `¦` counts as adding one. A row may seem to do that if it swaps the words on
   either side of it.
 - What's typed in place of a `¦` goes before the markup, except for letters that begin the next word.
