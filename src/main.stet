@@ -3,6 +3,7 @@ import cli
 import file_details
 import io
 import system
+import ./batch { Batch, Sheet }
 import ./corpus { Corpus }
 import ./gather { Concordance }
 import ./journal
@@ -120,25 +121,28 @@ fn save_conflicts(texts: Corpus, reviewed: Review, options: Apply) -> Text {
   name
 }
 
-fn run_apply(folder: Path, sheet_path: Path, options: Apply) -> Outcome {
+fn run_apply(folder: Path, file: cli.File, options: Apply) -> Outcome {
   // A dry run makes no commit and no sheet, and a real one makes one commit at most.
   claim if options.dry_run { Corpus.commit never called and save_conflicts never called }
   claim Corpus.commit.calls.size <= 1
 
   // What's committed is what the review of the sheet's rows found. Any conflicts are saved first.
   claim before Corpus.commit(_, changes) {
-    any sheet.parse(_) returned parsed {
-      any Review.new(_, rows, _) returned found {
-        rows == parsed.rows
-          and changes == found.changes
-          and (found.returned.row_count() == 0 or save_conflicts returned _)
-      }
+    any Batch.new(sheets) returned pooled {
+      (every each in sheets { sheet.parse returned each.edited })
+        and any Review.new(given, _) returned found {
+          identical(given, pooled)
+            and changes == found.changes
+            and (found.returned.row_count() == 0 or save_conflicts returned _)
+        }
     }
   }
 
-  edited = sheet.parse(io.read_text(sheet_path))
+  edited = sheet.parse(io.read_text(file.path()))
   texts = Corpus.open(folder)
-  reviewed = Review(texts.recall(edited.id), edited.rows, name => texts.examine(name))
+  made_from = texts.recall(edited.id)
+  sheets: List<Sheet> = [Sheet(file.text(), edited, made_from)]
+  reviewed = Review(Batch(sheets), name => texts.examine(name))
   edits = reviewed.edit_lines.size.with_noun("edit", "edits")
   totals = "{edits} in {reviewed.changes.size.with_noun("text", "texts")}"
   conflict_count = reviewed.returned.row_count()
@@ -181,7 +185,7 @@ fn run(command: Command) -> Outcome {
 
   match command {
     :gather(folder, patterns, options) => run_gather(folder.path(), patterns, options)
-    :apply(folder, file, options) => run_apply(folder.path(), file.path(), options)
+    :apply(folder, file, options) => run_apply(folder.path(), file, options)
     :undo(folder, number) => run_undo(folder.path(), number)
     :recover(folder) => if corpus.recover_at(folder.path()) { :done } else { :needs_attention }
   }

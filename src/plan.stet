@@ -36,6 +36,11 @@ pub data Proposal {
   wanted: List<Char>,
   held: Reason? = none,
   unplaced: List<Char>? = none,
+  sheet_index: Size = 0,  // which of the apply's sheets it's in
+}
+
+pub fn sheets_of(proposals: [Proposal]) -> Set<Size> {
+  Set.of(proposals.map(each => each.sheet_index))
 }
 
 // A row that comes back. `excerpt` is its place in the new text, and `offered` is how that would

@@ -1,13 +1,14 @@
-// Goes through an edited sheet, and works out the files to change and the rows to send back.
+// Goes through edited sheets, and works out the files to change and the rows to send back.
 import io
+import ./batch { Batch, Part }
 import ./drift { was_shown }
 import ./edits { Edit }
 import ./journal { Change }
 import ./origin { Origin, Source }
 import ./plan { Conflict, Plan, Proposal }
-import ./reading { Reading, text_of, word_end, word_start }
+import ./reading { Notation, Reading, text_of, word_end, word_start }
 import ./rewrite { keeps_the_rest, reads_back }
-import ./sheet { EditedRow }
+import ./sheet
 import ./span { Span }
 
 pub type Review {
@@ -20,23 +21,10 @@ pub type Review {
 // What a source holds now, or why it can't be changed.
 pub type Found = text(Text) | unavailable(plan.Reason)
 
-pub data UnknownRow { number: Int }
-
-pub UnknownRow is Shown {
-  fn text(self) -> LogLine { "the sheet was made without a row {@number}" }
-}
-
-// Whether one of the sheet's rows is for this excerpt, and no longer reads as it did. `first` is
-// the number of the source's first row.
-spec fn was_edited(
-  excerpt: Span,
-  gathered: Reading,
-  source: Source,
-  first: Int,
-  rows: [EditedRow],
-) -> Bool {
-  any row in rows {
-    source.excerpts.get(row.number - first) == excerpt
+// Whether one of the part's rows is for this excerpt, and no longer reads as it did.
+spec fn was_edited(excerpt: Span, gathered: Reading, part: Part) -> Bool {
+  any row in part.rows {
+    part.source.excerpts.get(row.number - part.first) == excerpt
       and excerpt.end <= gathered.chars.size
       and gathered.chars[excerpt.start..excerpt.end] != row.excerpt
   }
@@ -57,75 +45,62 @@ spec fn is_confined(change: Change, gathered: Reading, excerpts: [Span]) -> Bool
   }
 }
 
-// Whether the change is to this source, and is confined to rows that are in the sheet and edited.
-spec fn is_from_rows(change: Change, made_from: Origin, index: Int, rows: [EditedRow]) -> Bool {
-  source = made_from.sources.get(index) else return false
-  first = 1 + made_from.sources[..index].sum(each => each.excerpts.size)
-  gathered = Reading(source.text, made_from.notation)
+// Whether the change is to these parts' text, and is confined to their rows that were edited.
+spec fn is_from_rows(change: Change, parts: [Part], notation: Notation) -> Bool {
+  if parts.is_empty() { return false }
+  source = parts[0].source
+  gathered = Reading(source.text, notation)
   change.name == source.name and any excerpts: List<Span> {
-    is_confined(change, gathered, excerpts)
-      and every excerpt in excerpts { was_edited(excerpt, gathered, source, first, rows) }
+    is_confined(change, gathered, excerpts) and every excerpt in excerpts {
+      any part in parts { was_edited(excerpt, gathered, part) }
+    }
   }
 }
 
-// Returns the rows that were changed. `first` is the number of the source's first row.
-fn proposals_in(
-  gathered: Reading,
-  source: Source,
-  first: Int,
-  rows: [EditedRow],
-) -> List<Proposal> {
-  claim every proposal in result { was_edited(proposal.excerpt, gathered, source, first, rows) }
+// Returns the rows that were changed.
+fn proposals_in(gathered: Reading, part: Part) -> List<Proposal> {
+  claim every proposal in result { was_edited(proposal.excerpt, gathered, part) }
 
-  rows.filter_map(row => {
-    excerpt = source.excerpts[row.number - first]
+  part.rows.filter_map(row => {
+    excerpt = part.source.excerpts[row.number - part.first]
     if gathered.chars[excerpt.start..excerpt.end] == row.excerpt { return none }
-    Proposal { excerpt, wanted: row.excerpt }
+    Proposal { excerpt, wanted: row.excerpt, sheet_index: part.sheet_index }
   })
 }
 
-// `rows` are in the order of their numbers. `examine` is asked about each source with an edited
-// row.
-pub fn Review.new(
-  made_from: Origin,
-  rows: [EditedRow],
-  examine: fn(Str) -> Found fails io.Error,
-) -> Review {
-  // Only a row that's still in the sheet, and was edited, can change a text.
+// Returns the changed rows of all the sheets. If several have any, they're put in the text's order,
+// so that rivals come back side by side.
+fn pooled_proposals(gathered: Reading, parts: [Part]) -> List<Proposal> {
+  claim every proposal in result {
+    any part in parts { was_edited(proposal.excerpt, gathered, part) }
+  }
+
+  var proposals = parts.flat_map(part => proposals_in(gathered, part))
+  if plan.sheets_of(proposals).size > 1 { proposals.sort_by(each => each.excerpt.start) }
+  proposals
+}
+
+// `examine` is asked about each source with an edited row.
+pub fn Review.new(batch: Batch, examine: fn(Str) -> Found fails io.Error) -> Review {
+  // Only a row that's still in its sheet, and was edited, can change a text.
   claim if succeeds {
     every change in result.changes {
-      any index in 0..made_from.sources.size { is_from_rows(change, made_from, index, rows) }
+      any parts in batch.texts { is_from_rows(change, parts, batch.notation) }
     }
   }
 
-  claim if succeeds and rows.is_empty() { result.changes.is_empty() }
-
-  row_count = made_from.row_count()
-  if rows.first_where(row => not (1 <= row.number <= row_count)) is some(row) {
-    fail UnknownRow { number: row.number }
+  claim if succeeds and batch.texts.all(parts => parts.all(part => part.rows.is_empty())) {
+    result.changes.is_empty()
   }
 
-  var review = Review { returned: Origin { notation: made_from.notation, sources: [] } }, first = 1
-  for index, source in made_from.sources {
-    invariant first == 1 + made_from.sources[..index].sum(each => each.excerpts.size)
-    invariant if rows.is_empty() { review.changes.is_empty() }
-    invariant every change in review.changes {
-      any done in 0..made_from.sources.size { is_from_rows(change, made_from, done, rows) }
-    }
-
-    start = rows.partition_point(row => row.number < first)
-    end = rows.partition_point(row => row.number < first + source.excerpts.size)
-    gathered = Reading(source.text, made_from.notation)
-    proposals = proposals_in(gathered, source, first, rows[start..end])
+  var review = Review { returned: Origin { notation: batch.notation, sources: [] } }
+  for parts in batch.texts {
+    source = parts[0].source
+    gathered = Reading(source.text, batch.notation)
+    proposals = pooled_proposals(gathered, parts)
     if not proposals.is_empty() {
-      spec earlier = review.changes
       review.add(source.name, gathered, examine(source.name), proposals)
-      prove every change in review.changes {
-        earlier.has(change) or is_from_rows(change, made_from, index, rows)
-      }
     }
-
-    first += source.excerpts.size
   }
 
   review

@@ -62,6 +62,9 @@ pub data EditedRow { number: Int, excerpt: List<Char> }
 
 pub data Edited { id: Id, rows: List<EditedRow> }
 
+EditedRow is Ordered
+pub Edited is Ordered
+
 pub type Damage = no_heading | two_headings | not_a_row(line: Int) | wrong_tag(line: Int)
 
 pub Damage is Shown {
