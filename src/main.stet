@@ -15,12 +15,13 @@ import ./words
 
 // Gathers every occurrence of a word into one sheet, and writes the sheet's edits back.
 type Command =
-  | gather(corpus: cli.File, words: Patterns, Gather)  // make a sheet of the words' occurrences
-  | apply(corpus: cli.File, sheet: cli.File, Apply)    // write a sheet's edits to the texts
-  | undo(corpus: cli.File, commit: Int)                // restore the texts that a commit changed
-  | recover(corpus: cli.File)                          // roll back a commit that was interrupted
+  | gather(corpus: cli.File, words: Patterns, Gather)   // make a sheet of the words' occurrences
+  | apply(corpus: cli.File, sheets: SheetFiles, Apply)  // write the sheets' edits to the texts
+  | undo(corpus: cli.File, commit: Int)                 // restore the texts that a commit changed
+  | recover(corpus: cli.File)                           // roll back a commit that was interrupted
 
 type Patterns = List<words.Pattern> where it.size > 0
+type SheetFiles = List<cli.File> where it.size > 0
 
 data Gather {
   out: cli.File,  // the sheet to make
@@ -121,12 +122,28 @@ fn save_conflicts(texts: Corpus, reviewed: Review, options: Apply) -> Text {
   name
 }
 
-fn run_apply(folder: Path, file: cli.File, options: Apply) -> Outcome {
+data RefusedSheet { name: Text, reason: Text }
+
+RefusedSheet is Shown {
+  fn text(self) -> LogLine {
+    "{system.unquoted_line(@name)}: {system.unquoted_line(@reason)}"
+  }
+}
+
+// If there are several sheets, a failure of `work` says which of them it's about.
+fn about_sheet<T, E: Shown>(files: SheetFiles, at: Size, work: fn() -> T fails E) -> T {
+  work() catch e {
+    if files.size == 1 { fail e }
+    fail RefusedSheet { name: files[at].text(), reason: "{e}" }
+  }
+}
+
+fn run_apply(folder: Path, files: SheetFiles, options: Apply) -> Outcome {
   // A dry run makes no commit and no sheet, and a real one makes one commit at most.
   claim if options.dry_run { Corpus.commit never called and save_conflicts never called }
   claim Corpus.commit.calls.size <= 1
 
-  // What's committed is what the review of the sheet's rows found. Any conflicts are saved first.
+  // What's committed is what the review of the sheets' rows found. Any conflicts are saved first.
   claim before Corpus.commit(_, changes) {
     any Batch.new(sheets) returned pooled {
       (every each in sheets { sheet.parse returned each.edited })
@@ -138,10 +155,16 @@ fn run_apply(folder: Path, file: cli.File, options: Apply) -> Outcome {
     }
   }
 
-  edited = sheet.parse(io.read_text(file.path()))
+  edited = List.filled_by(files.size, at => {
+    text = io.read_text(files[at].path())
+    about_sheet(files, at, () => sheet.parse(text))
+  })
+
   texts = Corpus.open(folder)
-  made_from = texts.recall(edited.id)
-  sheets: List<Sheet> = [Sheet(file.text(), edited, made_from)]
+  sheets = List.filled_by(files.size, at => {
+    about_sheet(files, at, () => Sheet(files[at].text(), edited[at], texts.recall(edited[at].id)))
+  })
+
   reviewed = Review(Batch(sheets), name => texts.examine(name))
   edits = reviewed.edit_lines.size.with_noun("edit", "edits")
   totals = "{edits} in {reviewed.changes.size.with_noun("text", "texts")}"
@@ -185,7 +208,7 @@ fn run(command: Command) -> Outcome {
 
   match command {
     :gather(folder, patterns, options) => run_gather(folder.path(), patterns, options)
-    :apply(folder, file, options) => run_apply(folder.path(), file, options)
+    :apply(folder, files, options) => run_apply(folder.path(), files, options)
     :undo(folder, number) => run_undo(folder.path(), number)
     :recover(folder) => if corpus.recover_at(folder.path()) { :done } else { :needs_attention }
   }
