@@ -132,6 +132,27 @@ pub fn requests_for(source: Reading, proposals: [Proposal], held: [Reason?]) -> 
   })
 }
 
+pub fn rows_of(sheet_index: Size, proposals: [Proposal]) -> List<Proposal> {
+  proposals.filter(each => each.sheet_index == sheet_index)
+}
+
+// Whether the rows that aren't held can't be written together.
+fn fail_together(source: Reading, proposals: [Proposal]) -> Bool {
+  requests = requests_for(source, proposals, proposals.map(each => each.held))
+  rewrite.rewrite(source, reconcile.reconcile(source.chars, requests).accepted) is none
+}
+
+// Given rows that can't be written together, holds those of each sheet that can't even be written
+// by itself. If there's no such sheet, it holds them all.
+fn hold_at_fault(source: Reading, proposals: [Proposal]) -> List<Proposal> {
+  reason = if source.notation is :tei { Reason.clash } else { Reason.makes_marker }
+  at_fault = sheets_of(proposals).filter(each => fail_together(source, rows_of(each, proposals)))
+  proposals.map(proposal => {
+    is_spared = not at_fault.is_empty() and not at_fault.has(proposal.sheet_index)
+    if is_spared { proposal } else { Proposal { ..proposal, held: proposal.held else reason } }
+  })
+}
+
 pub fn settle(source: Reading, proposals: [Proposal]) -> Plan {
   claim result.only_edits(source)
 
@@ -182,8 +203,7 @@ pub fn settle(source: Reading, proposals: [Proposal]) -> Plan {
 
   made = rewrite.rewrite(source, verdict.accepted) else {
     // The edits only fail together, or form a marker with text outside their excerpts.
-    reason = if source.notation is :tei { Reason.clash } else { Reason.makes_marker }
-    return settle(source, hold_all(with_holds(proposals, held), reason))
+    return settle(source, hold_at_fault(source, with_holds(proposals, held)))
   }
 
   patch = Patch(with_lapses(source, verdict.accepted))

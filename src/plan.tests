@@ -3,16 +3,25 @@ import ./samples { Phrase }
 
 const bar = Notation.markers(["|"])
 
-// Each row has the first and last words of its excerpt, and how it should read.
-fn planned(text: Str, rows: [(Size, Size, Text)], notation: Notation = bar) -> Plan {
+// A row has the first and last words of its excerpt, and how it should read.
+type Rows = List<(Size, Size, Text)>
+
+fn planned_sheets(text: Str, sheets: [Rows], notation: Notation) -> Plan {
   source = Reading(text, notation)
   all = words.find(source.chars)
-  proposals = rows.map(((first, last, wanted)) => Proposal {
-    excerpt: all[first].hull(all[last]),
-    wanted: wanted.char_list().map(each => reading.shown(each)),
-  })
+  var proposals = List<Proposal>()
+  for sheet_index, rows in sheets {
+    for (first, last, typed) in rows {
+      wanted = typed.char_list().map(each => reading.shown(each))
+      proposals.push(Proposal { excerpt: all[first].hull(all[last]), wanted, sheet_index })
+    }
+  }
 
   settle(source, proposals)
+}
+
+fn planned(text: Str, rows: [(Size, Size, Text)], notation: Notation = bar) -> Plan {
+  planned_sheets(text, [copy rows], notation)
 }
 
 fn Plan.returned(self) -> List<Text> {
@@ -143,4 +152,23 @@ test "a divider that a row shows has to read as it was typed" {
 test "a row isn't made if it would join a word to one that it doesn't show" {
   text = "a<lb/>b<lb break='no'/>c"
   expect planned_tei(text, [(1, 1, "c")]) == (text, ["misread: bc > c"])
+}
+
+test "a sheet whose edits fail together doesn't hold back another" {
+  marking: List<Rows> = [[(0, 0, "[a"), (2, 2, "c]")], [(1, 1, "B")]]
+  marked = planned_sheets("a b c", marking, :markers(["[*]"]))
+  expect marked.made.source == "a B c"
+  expect marked.returned() == ["makes_marker: a > [a", "makes_marker: c > c]"]
+
+  breaking: List<Rows> = [[(4, 4, "E")], [(1, 1, "b]"), (2, 2, "")]]
+  broken = planned_sheets("<p>a b]c> d e</p>", breaking, :tei)
+  expect broken.made.source == "<p>a b]c> d E</p>"
+  expect broken.returned() == ["clash: b > b]", "clash: c > "]
+}
+
+test "sheets whose edits only fail together all come back" {
+  sheets: List<Rows> = [[(0, 0, "[a")], [(2, 2, "c]")], [(3, 3, "[d"), (4, 4, "e]")]]
+  plan = planned_sheets("a b c d e", sheets[..each(2, 3)], :markers(["[*]"]))
+  expect plan.made.source == "a b c d e"
+  expect plan.conflicts.all(conflict => conflict?.reason == :makes_marker)
 }
