@@ -28,6 +28,32 @@ fn may_be_one(text: [Char], requests: [Request], first: Site, second: Site) -> B
     and (respelled(text, first) is none or respelled(text, first) != respelled(text, second))
 }
 
+fn sheets_at(site: Site, requests: [Request]) -> List<Size> {
+  site.shares.map(share => requests[share.row].sheet_index)
+}
+
+// Whether the first and last of these sites may be one edit, going only by these sheets' rows. To
+// them, a word in between that only other sheets edit is unedited.
+fn seem_one_to(sheets: [Size], text: [Char], requests: [Request], run: [Site]) -> Bool {
+  own = run.map(site => Site {
+    shares: site.shares.filter(share => sheets.has(requests[share.row].sheet_index)),
+    reach: site.reach,
+  })
+
+  may_be_one(text, requests, own[0], own[own.size - 1]) and own.all(site => {
+    not site.shares.is_empty() or words.find(text[site.reach.start..site.reach.end]).is_empty()
+  })
+}
+
+// Whether the first and last of these sites may be one edit to the sheets that make them. A sheet
+// that makes both is judged alone, so that its rows don't come back for what another does nearby.
+fn seem_one_to_makers(text: [Char], requests: [Request], run: [Site]) -> Bool {
+  (first, last) = (sheets_at(run[0], requests), sheets_at(run[run.size - 1], requests))
+  at_both = Set.of(first).intersection(Set.of(last))
+  if at_both.is_empty() { return seem_one_to(first + last, text, requests, run) }
+  at_both.all(each => seem_one_to([each], text, requests, run))
+}
+
 // Returns the words and the punctuation that the site's edits write.
 fn written(site: Site) -> List<[Char]> {
   site.shares
@@ -53,7 +79,8 @@ pub fn find(text: [Char], requests: [Request], sites: [Site]) -> List<Site> {
 
     tokens = written(site)
     for earlier in Set.of(tokens.filter_map(token => last_writer.get(token))) {
-      if may_be_one(text, requests, sites[earlier], site) {
+      if may_be_one(text, requests, sites[earlier], site)
+          and seem_one_to_makers(text, requests, sites[earlier..at + 1]) {
         found.extend([copy sites[earlier], copy site])
       }
     }

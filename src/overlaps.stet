@@ -7,7 +7,12 @@ import ./span { Span }
 
 // What one row asks for. If it `is_held` for some other reason, it can't be accepted, but it can
 // still contradict another.
-pub data Request { excerpt: Span, changes: List<Edit>, is_held: Bool = false }
+pub data Request {
+  excerpt: Span,
+  changes: List<Edit>,
+  is_held: Bool = false,
+  sheet_index: Size = 0,
+}
 
 pub spec fn Request.is_well_formed(self) -> Bool {
   in_order(@changes) and every change in @changes { change.is_well_formed() }

@@ -129,6 +129,7 @@ pub fn requests_for(source: Reading, proposals: [Proposal], held: [Reason?]) -> 
     excerpt: proposals[row].excerpt,
     changes: edits.between(source.chars, proposals[row].excerpt, proposals[row].wanted),
     is_held: held[row] is not none,
+    sheet_index: proposals[row].sheet_index,
   })
 }
 

@@ -9,11 +9,14 @@ fn request(text: [Char], excerpt: Span, wanted: Str) -> Request {
   Request { excerpt, changes: edits.between(text, excerpt, wanted.char_list()) }
 }
 
-// Returns the new text, and the rows that are contested.
-fn outcome(source: Str, rows: [Row]) -> (Text, List<Int>) {
+// Returns the new text, and the rows that are contested. If there are several sheets, `sheets` says
+// which each row is in.
+fn outcome(source: Str, rows: [Row], sheets: [Size] = []) -> (Text, List<Int>) {
   text = source.char_list()
   all = words.find(text)
-  requests = rows.map(((first, last, wanted)) => request(text, all[first].hull(all[last]), wanted))
+  var requests =
+    rows.map(((first, last, wanted)) => request(text, all[first].hull(all[last]), wanted))
+  for row, sheet_index in sheets { requests[row].sheet_index = sheet_index }
 
   verdict = reconcile(text, requests)
   var contested = List<Int>()
@@ -64,6 +67,23 @@ test "a word is written twice if that's plainly what was asked for" {
   expect outcome("a b c", [(0, 2, "x x c"), (1, 2, "x c")]) == ("x x c", [])
   expect outcome("ok ok", [(0, 1, "og ok"), (0, 1, "ok og")]) == ("og og", [])
   expect outcome("a b c", [(0, 2, "x b c"), (0, 2, "a b x")]) == ("x b x", [])
+}
+
+test "a word that two sheets add isn't added twice" {
+  expect outcome("á konungr hans ok", [(0, 2, "á en hans"), (2, 3, "en hans ok")], [0, 1])
+    == ("á konungr hans ok", [0, 1])
+  expect outcome("a b c", [(0, 2, "x y c"), (0, 2, "a b x")], [0, 1]) == ("a b c", [0, 1])
+}
+
+test "a word that only another sheet edits still keeps two like edits apart" {
+  rows: List<Row> = [(0, 2, "konungr ok kongr"), (0, 2, "kgr ok konungr"), (1, 1, "og")]
+  expect outcome("kgr ok kongr", rows, [0, each(0, 1), 2]) == ("konungr og konungr", [])
+  expect outcome("kgr ok kongr", rows, [0, 0, 0]) == ("kgr og kongr", [0, 1])
+}
+
+test "a sheet that makes two like edits is judged alone" {
+  expect outcome("a b", [(0, 0, "x"), (1, 1, "x"), (0, 1, "x b")], [0, 0, 1]) == ("x x", [])
+  expect outcome("a b", [(0, 1, "x b"), (1, 1, "x"), (0, 0, "x")], [0, 0, 1]) == ("a b", [0, 1, 2])
 }
 
 test "a contested row is held whole, and other rows go ahead" {
