@@ -135,29 +135,39 @@ pub spec fn was_shown(change: Edit, excerpt: Span, gathered: Reading, current: R
   }
 }
 
-// A text as it was gathered, as the sheet would have left that, and as it is.
+// A text as it was gathered, and as it is. That's the same for every sheet.
+data History { gathered: Index, current: Index, drift: Drift }
+
+fn History.new(gathered: [Char], current: [Char]) -> History {
+  claim result.gathered.chars == gathered and result.current.chars == current
+
+  History { gathered: Index(gathered), current: Index(current), drift: Drift(gathered, current) }
+}
+
+// A text as it was gathered, as the rows would have left that, and as it is.
 data Versions {
-  gathered: Index,
+  gathered: read Index,
   applied: Index,
-  current: Index,
+  current: read Index,
   accepted: read Patch,
-  since_gathered: Drift,
+  since_gathered: read Drift,
   since_applied: Drift,
   landmarks: List<Span>,  // of `since_applied`
 }
 
-fn Versions.new(gathered: [Char], intended: Plan, current: [Char]) -> Versions {
-  claim result.gathered.chars == gathered and result.current.chars == current
+fn Versions.new(history: History, intended: Plan) -> Versions {
+  claim result.gathered.chars == history.gathered.chars
+  claim result.current.chars == history.current.chars
 
   applied = Index(intended.made.chars)
-  since_applied = Drift(applied.chars, current)
+  since_applied = Drift(applied.chars, history.current.chars)
   landmarks = since_applied.landmarks(applied)
   Versions {
-    gathered: Index(gathered),
+    gathered: history.gathered,
     applied,
-    current: Index(current),
+    current: history.current,
     accepted: intended.patch,
-    since_gathered: Drift(gathered, current),
+    since_gathered: history.drift,
     since_applied,
     landmarks,
   }
@@ -198,6 +208,41 @@ fn Versions.fate_of(self, row: Request) -> Fate {
     :lost(:source_changed) if @has_gained(row.excerpt, nearby) => :already_made
     :found(_) if seems_made => :lost(:source_changed)
     else => fate
+  }
+}
+
+// Returns the fates of one sheet's rows, if that's the only sheet, and its text reads differently.
+fn fates_alone(gathered: Reading, history: History, proposals: [Proposal]) -> List<Fate> {
+  intended = plan.settle(gathered, proposals)
+  reasons = intended.conflicts.map(conflict => conflict?.reason)
+  versions = Versions(history, intended)
+  is_applied = history.current.chars == intended.made.chars
+  plan.requests_for(gathered, proposals, reasons).map(row => {
+    if is_applied and not row.is_held { :already_made } else { versions.fate_of(row) }
+  })
+}
+
+// One of several sheets may have been applied without the others, and then its edits are only seen
+// by looking for them alone. This adds what that shows to the fates of the rows that aren't held.
+fn heed_each_sheet(
+  edit fates: List<Fate>,
+  gathered: Reading,
+  history: History,
+  proposals: [Proposal],
+  held: [Reason?],
+) {
+  // It never moves a row.
+  claim fates.size == old fates.size
+  claim every row, fate in fates { fate is not :found(_) or fate == (old fates)[row] }
+
+  sheets = List.filled_by(proposals.size, row => row).group_by(row => proposals[row].sheet_index)
+  if sheets.size == 1 { return }
+  for _, rows in sheets {
+    alone = fates_alone(gathered, history, rows.map(row => copy proposals[row]))
+    for at, row in rows {
+      if held[row] is not none or fates[row] is :already_made { continue }
+      if alone[at] is not :found(_) { fates[row] = alone[at] }
+    }
   }
 }
 
@@ -283,9 +328,11 @@ pub fn settle(gathered: Reading, current: Reading, proposals: [Proposal]) -> Pla
     return plan.settle(current, plan.with_holds(proposals, held))
   }
 
-  versions = Versions(gathered.chars, intended, current.chars)
+  history = History(gathered.chars, current.chars)
+  versions = Versions(history, intended)
   rows = plan.requests_for(gathered, proposals, reasons)
-  fates = rows.map(row => versions.fate_of(row))
+  var fates = rows.map(row => versions.fate_of(row))
+  heed_each_sheet(edit fates, gathered, history, proposals, held)
   is_copied = find_copied(gathered.chars, rows, fates)
   var relocated = List<Proposal>()
   for row, proposal in proposals {

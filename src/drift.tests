@@ -4,20 +4,23 @@ import ./samples { Gap, Phrase, Retyping, Scrap, Word, transcription }
 const bar = Notation.markers(["|"])
 
 // Each row has the first and last words of its excerpt, and how it should read. Returns the new
-// text, and the rows that come back.
+// text, and the rows that come back. If there are several sheets, `sheets` says which each row is
+// in.
 fn outcome(
   gathered: Str,
   current: Str,
   rows: [(Size, Size, Text)],
   notation: Notation = bar,
+  sheets: [Size] = [],
 ) -> (Text, List<Text>) {
   source = Reading(gathered, notation)
   all = words.find(source.chars)
-  proposals = rows.map(((first, last, wanted)) => Proposal {
+  var proposals = rows.map(((first, last, wanted)) => Proposal {
     excerpt: all[first].hull(all[last]),
     wanted: wanted.char_list().map(each => reading.shown(each)),
   })
 
+  for row, sheet_index in sheets { proposals[row].sheet_index = sheet_index }
   settled = settle(source, Reading(current, notation), proposals)
   returned = settled.conflicts.filter_map(each => {
     conflict = try each
@@ -375,4 +378,38 @@ test "whatever rows do to a transcription, and whatever has become of it, its ma
   })
 
   expect plan.settle(afresh, returned).made.marker_texts() == current.marker_texts()
+}
+
+test "several sheets follow their passages together, and are then seen to have been made" {
+  rows: List<(Size, Size, Text)> = [(2, 4, "c D e"), (3, 5, "d E f")]
+  for current in ["x a b c d e f g h i", "x a b c D E f g h i"] {
+    expect outcome("a b c d e f g h i", current, rows, sheets: [0, 1])
+      == ("x a b c D E f g h i", [])
+  }
+}
+
+test "a sheet that was applied before doesn't come back for another's edits nearby" {
+  rows: List<(Size, Size, Text)> = [(2, 4, "c D e"), (3, 5, "d E f"), (11, 11, "L")]
+  current = "{each("", "x ")}a b c D e f g h i j k l m n o"
+  expect outcome("a b c d e f g h i j k l m n o", current, rows, sheets: [0, 1, 1])
+    == (current.replace("l", "L"), ["source_changed: D e f"])
+}
+
+test "a sheet that was applied before isn't repeated in a copy" {
+  rows: List<(Size, Size, Text)> = [(0, 6, "a b c D e f g"), (4, 4, "E")]
+  current = "a b c D {each("e", "E")} f g h i j k l m n o, a b c d e f g"
+  expect outcome("a b c d e f g h i j k l m n o", current, rows, sheets: [0, 1]).0 == current
+}
+
+test "a sheet doesn't win because its rival's passage has changed, or has been edited" {
+  rows: List<(Size, Size, Text)> = [(0, 4, "a b c d x"), (4, 4, "y")]
+  current = each("A b c d e f g h", "a b c d x f g h")
+  (made, returned) = outcome("a b c d e f g h", current, rows, sheets: [0, 1])
+  expect made == current and returned.count(each => each.starts_with("contested")) == 2
+}
+
+test "an edit in two sheets isn't made twice if the words that they share have been doubled" {
+  rows: List<(Size, Size, Text)> = [(0, 6, "a b c d e F g"), (4, 10, "e F g h i j k")]
+  current = "a b c d e {each("f", "F")} g, ok e f g h i j k"
+  expect outcome("a b c d e f g h i j k", current, rows, sheets: [0, 1]).0 == current
 }
