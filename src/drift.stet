@@ -289,7 +289,7 @@ fn displaced(proposal: Proposal, patch: Patch, current: [Char], reason: Reason) 
 
   excerpt = words.widen(current, place)
   wanted = copy current[excerpt.start..excerpt.end]
-  Proposal { excerpt, wanted, held: reason, unplaced: proposal.wanted }
+  Proposal { ..proposal, excerpt, wanted, held: reason, unplaced: proposal.wanted }
 }
 
 // Returns why a row has to come back, whatever markup its text has now.
@@ -348,7 +348,7 @@ pub fn settle(gathered: Reading, current: Reading, proposals: [Proposal]) -> Pla
       :lost(why) => why
       :found(_) if is_copied[row] => :source_changed
       :found(place) => {
-        relocated.push(Proposal { excerpt: place, wanted: proposal.wanted, held: held[row] })
+        relocated.push(Proposal { ..proposal, excerpt: place, held: held[row] })
         continue
       }
     }

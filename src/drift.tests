@@ -413,3 +413,9 @@ test "an edit in two sheets isn't made twice if the words that they share have b
   current = "a b c d e {each("f", "F")} g, ok e f g h i j k"
   expect outcome("a b c d e f g h i j k", current, rows, sheets: [0, 1]).0 == current
 }
+
+test "a row stays in its sheet when it follows its passage" {
+  rows: List<(Size, Size, Text)> = [(0, 2, "konungr ok kongr"), (2, 2, "konungr"), (1, 1, "og")]
+  expect outcome("kgr ok kongr", "Þá kgr ok kongr", rows, sheets: [0, 0, 1])
+    == ("Þá konungr og konungr", [])
+}
