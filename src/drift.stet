@@ -251,17 +251,27 @@ fn find_copied(text: [Char], rows: [Request], fates: [Fate]) -> List<Bool> {
   proved require every row in rows { row.is_well_formed() }
 
   // A passage in which an edit has been made no longer reads as it did.
-  var made = List<Span>()
+  var made = List<(Edit, Size)>()
   for at, row in rows {
-    if fates[at] is :already_made { made.extend(row.changes.map(change => change.span)) }
+    if fates[at] is not :already_made { continue }
+    for change in row.changes { made.push((change, row.sheet_index)) }
   }
 
-  made.sort_by(span => span.end)
+  made.sort_by(((change, _)) => change.span.end)
   var is_copied = List.filled_by(rows.size, at => {
     if made.is_empty() or fates[at] is not :found(_) { return false }
     passage = passages.around(text, rows[at].excerpt)
-    next = made.partition_point(span => span.end <= passage.start)
-    next < made.size and made[next].start < passage.end
+    next = made.partition_point(((change, _)) => change.span.end <= passage.start)
+    for (change, sheet_index) in made[next..] {
+      if change.span.start >= passage.end { break }
+
+      // Another sheet's edit has to be surely inside. If it drops one of two like words at the
+      // passage's edge, the passage still reads as it did.
+      is_inside = passage.hull(change.reach) == passage
+      if is_inside or sheet_index == rows[at].sheet_index { return true }
+    }
+
+    false
   })
 
   // If rows that make one edit are found apart, it would be made twice.

@@ -419,3 +419,9 @@ test "a row stays in its sheet when it follows its passage" {
   expect outcome("kgr ok kongr", "Þá kgr ok kongr", rows, sheets: [0, 0, 1])
     == ("Þá konungr og konungr", [])
 }
+
+test "a row doesn't come back because another sheet has dropped a doubled word at its edge" {
+  rows: List<(Size, Size, Text)> = [(0, 3, "a ok b"), (5, 5, "D")]
+  expect outcome("a ok ok b c d e f g h", "a ok b c d e f g h", rows, sheets: [0, 1])
+    == ("a ok b c D e f g h", [])
+}
