@@ -785,22 +785,26 @@ fn expect_texts(texts: Sagas, wanted: fn(Saga) -> Text) {
   for index, saga in texts { expect contents("sagas/model/{index}") == wanted(saga) }
 }
 
+// Gathers a sheet and edits it, while others change the texts.
+fn gather_and_edit(texts: Sagas) {
+  for index, saga in texts { write_file("sagas/model/{index}", saga.original()) }
+  expect run_command("gather sagas konung -c 3 -o sheet").exit_code == 0
+  var number = 0
+  for index, saga in texts {
+    write_file("sagas/model/{index}", saga.after([]))
+    for row in 0..saga.occurrences.size {
+      number += 1
+      retype_row("sheet", number, saga.typed(row))
+    }
+  }
+}
+
 test "two rounds of editing match the model, while others change the texts" (
   texts: Sagas,
   choice: u8,
 ) with scenarios {
   with_sagas(() => {
-    for index, saga in texts { write_file("sagas/model/{index}", saga.original()) }
-    expect run_command("gather sagas konung -c 3 -o sheet").exit_code == 0
-    var number = 0
-    for index, saga in texts {
-      write_file("sagas/model/{index}", saga.after([]))
-      for row in 0..saga.occurrences.size {
-        number += 1
-        retype_row("sheet", number, saga.typed(row))
-      }
-    }
-
+    gather_and_edit(texts)
     returned = texts.sum(saga => saga.returned_rows().size)
     expect run_command("apply sagas sheet --conflicts again").exit_code == min(returned, 1)
     expect_texts(texts, saga => saga.after(saga.accepted_rows()))
@@ -809,7 +813,7 @@ test "two rounds of editing match the model, while others change the texts" (
 
     // The scholar keeps one of each text's conflicts, and deletes the others.
     expect rows("again").size == returned
-    number = 0
+    var number = 0
     for saga in texts {
       for row in saga.returned_rows() {
         number += 1
@@ -1150,5 +1154,45 @@ test "the order of the sheets doesn't decide which of two like words goes" with 
 
     expect made[..2] == ["þá <lb/>ok fór", "þá ok <lb/>fór"]
     expect made[2] == made[3] and made[..2].has(made[2])
+  })
+}
+
+test "rows that are dealt out among sheets match the model, in any order" (
+  texts: Sagas,
+  deal: [u8; 5],
+) with scenarios {
+  with_sagas(() => {
+    gather_and_edit(texts)
+    for hand in 0..3 {
+      write_file("s{hand}", contents("sheet"))
+      for number in 1..=texts.sum(saga => saga.occurrences.size) {
+        if deal[number % 5] % 3 != hand { retype_row("s{hand}", number, none) }
+      }
+    }
+
+    returned = texts.sum(saga => saga.returned_rows().size)
+    results = ["s0 s1 s2", "s2 s1 s0", "s1 s2 s0"].map(sheets => {
+      for index, saga in texts { write_file("sagas/model/{index}", saga.after([])) }
+      result = run_command("apply sagas {sheets} --conflicts again")
+      expect result.exit_code == min(returned, 1)
+      expect_texts(texts, saga => saga.after(saga.accepted_rows()))
+      if returned > 0 { expect rows("again").size == returned }
+      copy result.stdout.cut_text("as commit").0
+    })
+
+    expect results.all(each => each == results[0])
+    expect run_command("apply sagas s0 s1 s2").stdout.starts_with("No text was changed.")
+  })
+}
+
+test "whatever fails, an apply of several sheets is all or nothing" with scenarios {
+  set_time_limit(120s)
+  with_sagas(() => {
+    for word in ["heim", "vel"] {
+      expect run_command("gather sagas {word} -o {word}").exit_code == 0
+      replace_all(word, "▸", "▸all")
+    }
+
+    check_all_or_nothing("apply sagas heim vel", reads: ["apply sagas heim vel --dry-run"])
   })
 }
