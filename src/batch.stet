@@ -24,10 +24,23 @@ pub fn Sheet.new(name: Str, take edited: Edited, take made_from: Origin) -> Shee
 // One sheet's rows in one text. `first` is the number of the first that it was made with there.
 pub data Part { sheet_index: Size, source: read Source, first: Int, rows: [EditedRow] }
 
+// Whether the part has only this sheet's rows, and numbers them as the sheet does.
+spec fn Part.is_from(self, given: Sheet) -> Bool {
+  sources = given.made_from.sources
+  (every row in @rows { given.edited.rows.has(row) }) and any index, source in sources {
+    source == @source and @first == 1 + sources[..index].sum(each => each.excerpts.size)
+  }
+}
+
 fn Sheet.parts(self, sheet_index: Size) -> List<Part> {
+  claim every part in result { part.is_from(self) }
+
   rows = @edited.rows
   var parts = List<Part>(), first = 1
-  for source in @made_from.sources {
+  for index, source in @made_from.sources {
+    invariant first == 1 + @made_from.sources[..index].sum(each => each.excerpts.size)
+    invariant every part in parts { part.is_from(self) }
+
     start = rows.partition_point(row => row.number < first)
     end = rows.partition_point(row => row.number < first + source.excerpts.size)
     parts.push(Part { sheet_index, source, first, rows: rows[start..end] })
@@ -52,7 +65,18 @@ pub Mismatch is Shown {
   }
 }
 
+spec fn hide_alike(one: Notation, other: Notation) -> Bool {
+  match (one, other) {
+    (:markers(ours), :markers(theirs)) => every form in ours + theirs {
+      ours.has(form) and theirs.has(form)
+    }
+    else => one == other
+  }
+}
+
 fn difference_between(one: Notation, other: Notation) -> Difference? {
+  claim (result is none) == hide_alike(one, other)
+
   match (one, other) {
     (:tei, :tei) => none
     (:markers(ours), :markers(theirs)) => {
@@ -72,10 +96,36 @@ fn standard_order(sheets: [Sheet]) -> List<Size> {
   order.chunks_by(at => sheets[at].edited).map(alike => alike[0])
 }
 
+fn by_text(take parts: List<Part>) -> List<List<Part>> {
+  claim every text in result {
+    every part in text {
+      (old parts).has(part) and part.source.name == text[0].source.name
+    }
+  }
+
+  parts.sorted_by(part => part.source.name[..]).group_by(part => copy part.source.name).values()
+}
+
 // `texts` has each text's parts, in the order of the texts' names.
 pub type Batch { pub readonly notation: read Notation, pub readonly texts: List<List<Part>> }
 
 pub fn Batch.new(sheets: [Sheet]) -> Batch {
+  // Every row is from one of the sheets. Rows are only put together if they were read from the
+  // same version of one text, with the same things hidden.
+  claim if succeeds {
+    every parts in result.texts {
+      every part in parts {
+        (any each in sheets { part.is_from(each) })
+          and part.source.name == parts[0].source.name
+          and part.source.text == parts[0].source.text
+      }
+    }
+  }
+
+  claim if succeeds {
+    every each in sheets { hide_alike(result.notation, each.made_from.notation) }
+  }
+
   order = standard_order(sheets)
   leader = sheets[order[0]]
   for each in sheets {
@@ -84,8 +134,7 @@ pub fn Batch.new(sheets: [Sheet]) -> Batch {
     }
   }
 
-  parts = order.flat_map(at => sheets[at].parts(at)).sorted_by(part => part.source.name[..])
-  texts = parts.group_by(part => copy part.source.name).values()
+  texts = by_text(order.flat_map(at => sheets[at].parts(at)))
   for text in texts {
     if text.first_where(part => part.source.text != text[0].source.text) is some(part) {
       fail Mismatch {

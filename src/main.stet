@@ -138,6 +138,28 @@ fn about_sheet<T, E: Shown>(files: SheetFiles, at: Size, work: fn() -> T fails E
   }
 }
 
+fn parse_sheets(files: SheetFiles) -> List<sheet.Edited> {
+  claim if succeeds {
+    every each in result { sheet.parse returned each }
+  }
+
+  List.filled_by(files.size, at => {
+    text = io.read_text(files[at].path())
+    about_sheet(files, at, () => sheet.parse(text))
+  })
+}
+
+fn recall_sheets(texts: Corpus, files: SheetFiles, parsed: [sheet.Edited]) -> List<Sheet> {
+  claim if succeeds { result.size == files.size }
+  claim if succeeds {
+    every at, each in result { each.edited == parsed[at] }
+  }
+
+  List.filled_by(files.size, at => {
+    about_sheet(files, at, () => Sheet(files[at].text(), parsed[at], texts.recall(parsed[at].id)))
+  })
+}
+
 fn run_apply(folder: Path, files: SheetFiles, options: Apply) -> Outcome {
   // A dry run makes no commit and no sheet, and a real one makes one commit at most.
   claim if options.dry_run { Corpus.commit never called and save_conflicts never called }
@@ -146,7 +168,8 @@ fn run_apply(folder: Path, files: SheetFiles, options: Apply) -> Outcome {
   // What's committed is what the review of the sheets' rows found. Any conflicts are saved first.
   claim before Corpus.commit(_, changes) {
     any Batch.new(sheets) returned pooled {
-      (every each in sheets { sheet.parse returned each.edited })
+      sheets.size == files.size
+        and (every each in sheets { sheet.parse returned each.edited })
         and any Review.new(given, _) returned found {
           identical(given, pooled)
             and changes == found.changes
@@ -155,16 +178,9 @@ fn run_apply(folder: Path, files: SheetFiles, options: Apply) -> Outcome {
     }
   }
 
-  edited = List.filled_by(files.size, at => {
-    text = io.read_text(files[at].path())
-    about_sheet(files, at, () => sheet.parse(text))
-  })
-
+  parsed = parse_sheets(files)
   texts = Corpus.open(folder)
-  sheets = List.filled_by(files.size, at => {
-    about_sheet(files, at, () => Sheet(files[at].text(), edited[at], texts.recall(edited[at].id)))
-  })
-
+  sheets = recall_sheets(texts, files, parsed)
   reviewed = Review(Batch(sheets), name => texts.examine(name))
   edits = reviewed.edit_lines.size.with_noun("edit", "edits")
   totals = "{edits} in {reviewed.changes.size.with_noun("text", "texts")}"

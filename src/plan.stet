@@ -169,11 +169,15 @@ pub fn settle(source: Reading, proposals: [Proposal]) -> Plan {
     proposal.held is none or result.conflicts[row] is not none
   }
 
-  // The verdict on each row is carried out, unless that can't be written. Then they all come back.
+  // The verdict on each row is carried out, unless that can't be written. Then they all come back,
+  // but for those of a sheet that isn't at fault when another is.
   spec asked = requests_for(source, proposals, proposals.map(each => hindrance(source, each)))
   spec decided = reconcile.reconcile(source.chars, asked)
   claim if rewrite.rewrite(source, decided.accepted) is none {
-    every conflict in result.conflicts { conflict is not none }
+    every row, conflict in result.conflicts {
+      conflict is not none
+        or any other in proposals { other.sheet_index != proposals[row].sheet_index }
+    }
   } else {
     result.accepted == decided.accepted and every row, conflict in result.conflicts {
       (conflict is not none) == (decided.is_contested[row] or asked[row].is_held)

@@ -95,11 +95,19 @@ pub fn Review.new(batch: Batch, examine: fn(Str) -> Found fails io.Error) -> Rev
 
   var review = Review { returned: Origin { notation: batch.notation, sources: [] } }
   for parts in batch.texts {
+    invariant every change in review.changes {
+      any done in batch.texts { is_from_rows(change, done, batch.notation) }
+    }
+
     source = parts[0].source
     gathered = Reading(source.text, batch.notation)
     proposals = pooled_proposals(gathered, parts)
     if not proposals.is_empty() {
+      spec earlier = review.changes
       review.add(source.name, gathered, examine(source.name), proposals)
+      prove every change in review.changes {
+        earlier.has(change) or is_from_rows(change, parts, batch.notation)
+      }
     }
   }
 
