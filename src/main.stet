@@ -15,10 +15,10 @@ import ./words
 
 // Gathers every occurrence of a word into one sheet, and writes the sheet's edits back.
 type Command =
-  | gather(corpus: cli.File, words: Patterns, Gather)   // make a sheet of the words' occurrences
-  | apply(corpus: cli.File, sheets: SheetFiles, Apply)  // write the sheets' edits to the texts
-  | undo(corpus: cli.File, commit: Int)                 // restore the texts that a commit changed
-  | recover(corpus: cli.File)                           // roll back a commit that was interrupted
+  | gather(corpus: cli.File, words: Patterns, Gather)  // make a sheet of the words' occurrences
+  | apply(corpus: cli.File, sheet: SheetFiles, Apply)  // write the sheets' edits to the texts
+  | undo(corpus: cli.File, commit: Int)                // restore the texts that a commit changed
+  | recover(corpus: cli.File)                          // roll back a commit that was interrupted
 
 type Patterns = List<words.Pattern> where it.size > 0
 type SheetFiles = List<cli.File> where it.size > 0

@@ -1137,7 +1137,9 @@ test "sheets from different versions of a text are both named, with the text" wi
   })
 }
 
-test "apply needs a sheet" with scenarios { with_two_sheets(() => expect_refusal("", ["SHEET"])) }
+test "apply needs a sheet" with scenarios {
+  with_two_sheets(() => expect_refusal("", ["CORPUS SHEET..."]))
+}
 
 test "the order of the sheets doesn't decide which of two like words goes" with scenarios {
   with_sagas(() => {
