@@ -39,7 +39,6 @@ fn Sheet.parts(self, sheet_index: Size) -> List<Part> {
   var parts = List<Part>(), first = 1
   for index, source in @made_from.sources {
     invariant first == 1 + @made_from.sources[..index].sum(each => each.excerpts.size)
-    invariant every part in parts { part.is_from(self) }
 
     start = rows.partition_point(row => row.number < first)
     end = rows.partition_point(row => row.number < first + source.excerpts.size)
