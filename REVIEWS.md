@@ -82,3 +82,82 @@ README.md or NOTES.md allows each of these, but they could hurt.
   - In `konungr ok jarl`, one sheet puts a comma after konungr, and another deletes ok and the next space.
   - In `til þess ok kom þá ígegn`, one row writes tilþess and í gegn, and another sheet makes ok og.
   - With `--marker '[*]'`, one sheet types `[` and another `]`. All of that text's edited rows come back.
+
+## 2027-01-09, a second review of the same code
+
+It looked where the first didn't. That review's bugs aren't fixed yet, and aren't repeated here.
+
+**Tried,** with the built program, as root:
+- About 118,000 generated texts with a known answer. Words were moved, swapped, doubled, undoubled, joined
+  and split, and each change was made in every row that showed it. One change alone always came out right.
+  Changes side by side gave 34 wrong texts, and those that I read were all like bug 1.
+- One `sed` over a whole sheet, with `--context` up to 400, and where markup ends up after a rewording.
+- A full disk, an I/O error and a kill, injected by strace at the file calls of an apply and an undo, also
+  with the one-step exchange refused, as on NFS. Recovery always left all of the texts old, or all new.
+- 3,000 applies and undos while another program kept opening a text. Default ACLs, extended attributes,
+  immutable files, a 5 GB scan, 2,000 folders with 64 descriptors, and odd XML compared with expat.
+- A text of 100,000 words that was rewrapped, respelled, reversed, doubled or emptied after gathering.
+
+Not tried: a second user, or real NFS.
+
+### Bugs, worst first
+
+Each ends with exit code 0 and no warning.
+
+**1. A doubled word that two rows both correct is deleted twice, so it's lost.**
+
+    mkdir c; echo 'Þá kom konungr ok tók við við því, en konungr reið heim.' > c/a.txt
+    concord gather c konungr -o s
+    sed -i 's/við við/við/; /^1-/s/ok tók/ok þá tók/; /^2-/s/því,/því fé,/' s
+    concord apply c s
+
+- Right: `ok þá tók við því fé`, or both rows come back. Both rows show the pair, both leave one við, and
+  SPEC.md says that "the same edit made in overlapping excerpts is applied once".
+- Seen: `ok þá tók því fé`, with no við at all. It's the same if the rows are in two sheets.
+- A word can be added twice too. In the same text with one við, let both rows double it, while row 1 drops
+  ok and row 2 drops því. That gives `tók við við við`.
+
+**2. One row's edit lands on the wrong word, if another row drops a word and adds one nearby.**
+
+    mkdir c; echo 'Þá kom konungr Haraldr heim, en konungr sat.' > c/a.txt
+    concord gather c konungr -o s
+    sed -i '/^1-/s/▸konungr◂ Haraldr/Haraldr hárfagri/; /^2-/s/Haraldr/[Haraldr]/' s
+    concord apply c s
+
+- Right: both rows come back, as they do if row 1 says `Haraldr inn hárfagri`. NOTES.md says that a row
+  that "drops words in one place and adds words in another" is "contradicted by any edit in between".
+- Seen: `Þá kom Haraldr [hárfagri] heim`, so the brackets are around a word that row 2 never showed.
+- If row 2 says `konungr vár Haraldr`, the text gets `Haraldr vár hárfagri`. If it says `Haraldr gráfeldr`,
+  the rows give him different bynames, and the text gets `Haraldr hárfagri gráfeldr`. If row 1 only swaps
+  the two words, row 2's brackets give `Haraldr [konungr]`.
+
+**3. A word that I didn't touch loses its markup to a word that I added.** One row is enough.
+
+    mkdir c; echo '<p>Þá kom konungr <persName>Sigur&#240;r</persName> heim.</p>' > c/a.xml
+    concord gather c konungr --tei -o s; sed -i 's/▸konungr◂ Sigurðr/Sigurðr slembir/' s
+    concord apply c s
+
+- Right: Sigurðr is still in its `persName`, with its `&#240;`. README.md says that markup keeps its place,
+  and that a reference "stays as written unless you change or delete that character". Its one limit is that
+  added text may land inside an element.
+- Seen: `Þá kom Sigurðr <persName>slembir</persName> heim.` No sheet shows that the name has left its tags.
+- Without `--tei`, changing `konungr Har<lb/>aldr` to Haraldr hárfagri gives `Haraldr hárf<lb/>agri`, though
+  SPEC.md says that line markers outside the edits stay unchanged.
+- A respelled word can be pushed out too. Changing `<persName>Olafr</persName> sva` to konungr Óláfur svá
+  gives `<persName>konungr</persName> Óláfur svá`.
+
+### For the owner to decide
+
+- **A comma after a respelled word brings back the rows that respell it.** Change konungr to konungur
+  throughout a sheet, and add a comma after it in one row. Every overlapping row that shows that word comes
+  back as a contradiction, though they agree on the word, and only one touches the gap. Nothing is lost.
+- **An apply can fail after its commit is made, and not say that it was.** If its output goes to a full
+  disk (`> /dev/full`), it exits with 101, which README.md doesn't list. If its last sync fails, it exits
+  with 2. Either way the texts are changed, and the commit's number isn't printed.
+- **A commit's number is used again once it's undone.** After apply, `undo c 1` and another apply, running
+  `undo c 1` again from the shell's history takes back the new work. An undo keeps no copy of that.
+- **An invisible character ends a word.** With a soft hyphen (U+00AD) in it, konungr isn't found. With a
+  zero-width joiner after its t, tok is gathered as ok.
+- **Two slow cases.** One sheet over 3,000 texts of 450 words, in which ok has since become og, takes 38 s,
+  much as in the first review's bug 4. Gathering a list of 3,000 words from a corpus with 80,000 different
+  words takes 23 s, where one word takes 0.5 s.
