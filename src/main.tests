@@ -1198,3 +1198,48 @@ test "whatever fails, an apply of several sheets is all or nothing" with scenari
     check_all_or_nothing("apply sagas heim vel", reads: ["apply sagas heim vel --dry-run"])
   })
 }
+
+// Gathers konungr from one text into "sheet".
+fn with_king(text: Str, scene: fn()) {
+  with_sagas(() => {
+    write_file("c/a", text)
+    expect run_command("gather c konungr -o sheet").exit_code == 0
+    scene()
+  })
+}
+
+test "a doubled word that two rows correct goes once, whatever they add near it" with scenarios {
+  with_king("Þá kom konungr ok tók við við því, en konungr reið heim.", () => {
+    replace_all("sheet", "við við", "við")
+    replace_in_row("sheet", 1, "ok tók", "ok þá tók")
+    replace_in_row("sheet", 2, "því", "því fé")
+    for number in 1..=2 {
+      write_file("without{number}", contents("sheet"))
+      retype_row("without{number}", number, none)
+    }
+
+    result = run_command("apply c {each("sheet", "without1 without2")}")
+    expect contents("c/a") == "Þá kom konungr ok þá tók við því fé, en konungr reið heim."
+    expect result == CommandResult {
+      stdout: """
+        a:1: [] → [þá ]
+        a:1: [við ] → []
+        a:1: [] → [ fé]
+        Made 3 edits in 1 text, as commit 1.
+
+        """,
+    }
+  })
+}
+
+test "a word that two rows double isn't trebled because they drop others" with scenarios {
+  text = "Þá kom konungr ok tók við því, en konungr reið heim."
+  with_king(text, () => {
+    replace_all("sheet", "við", "við við")
+    replace_in_row("sheet", 1, "ok tók", "tók")
+    replace_in_row("sheet", 2, " því", "")
+    result = run_command("apply c sheet --conflicts again")
+    expect contents("c/a") == text
+    expect result.exit_code == 1 and rows("again").size == 2
+  })
+}
