@@ -1243,3 +1243,15 @@ test "a word that two rows double isn't trebled because they drop others" with s
     expect result.exit_code == 1 and rows("again").size == 2
   })
 }
+
+test "an edit to a word isn't given to the one that another row adds beside it" with scenarios {
+  text = "Þá kom konungr Haraldr heim, en konungr sat."
+  with_king(text, () => {
+    replace_in_row("sheet", 1, "▸konungr◂ Haraldr", each("Haraldr hárfagri", "Haraldr konungr"))
+    replace_in_row("sheet", 2, "Haraldr", each("[Haraldr]", "Haraldr gráfeldr", "vár Haraldr"))
+    result = run_command("apply c sheet --conflicts again")
+    expect contents("c/a") == text
+    expect result
+      == CommandResult { exit_code: 1, stdout: "No text was changed. 2 rows came back in again.\n" }
+  })
+}
