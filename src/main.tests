@@ -1255,3 +1255,22 @@ test "an edit to a word isn't given to the one that another row adds beside it" 
       == CommandResult { exit_code: 1, stdout: "No text was changed. 2 rows came back in again.\n" }
   })
 }
+
+test "a word keeps its markup when a row drops one beside it and adds another" with scenarios {
+  with_transcription("<p>Þá kom konungr <persName>Sigur&#240;r</persName> heim.</p>", () => {
+    expect run_command("gather c konungr --tei -o s").exit_code == 0
+    retype_row("s", 1, "Þá kom Sigurðr slembir heim")
+    result = run_command("apply c s")
+    expect contents("c/a.xml") == "<p>Þá kom <persName>Sigur&#240;r</persName> slembir heim.</p>"
+    expect result.stdout.starts_with("a.xml:1: [konungr ] → []\na.xml:1: [] → [slembir ]\nMade 2 ")
+  })
+}
+
+test "a word keeps its marker when a row drops one beside it and adds another" with scenarios {
+  with_king("Þá kom konungr Har<lb/>aldr heim.", () => {
+    retype_row("sheet", 1, "Þá kom Haraldr hárfagri heim")
+    result = run_command("apply c sheet")
+    expect contents("c/a") == "Þá kom Har<lb/>aldr hárfagri heim."
+    expect result.stdout.starts_with("a:1: [konungr ] → []\na:1: [] → [hárfagri ]\nMade 2 ")
+  })
+}
