@@ -41,3 +41,29 @@ test "a passage is followed through a patch" (before: Phrase, after: Phrase, fro
   expect applied(text, passage.before, passage.changes)
     == wanted[passage.after.start..passage.after.end]
 }
+
+// A part of a text, in the middle of which a row drops a phrase or adds one.
+data Part { left: Phrase, middle: Phrase, right: Phrase, is_dropped: Bool }
+
+type Parts = List<Part> where it.size <= 3
+
+// A part's words repeat each other, but none of another part's.
+fn Part.text(self, number: Int, is_changed: Bool) -> Text {
+  middle = if @is_dropped == is_changed { "" } else { " {@middle.text()}" }
+  text = "{@left.text()}{middle}{if number == 1 { "," } else { "" }} {@right.text()}".char_list()
+  words.tokens(text)
+    .map(token => text_of(token) + if words.is_word_char(token[0]) { "{number}" } else { "" })
+    .join("")
+}
+
+// A word lies between the parts, or two changes side by side might be one.
+fn edits_to(parts: Parts, is_changed: fn(Int) -> Bool) -> List<(Span, Text)> {
+  before = List.filled_by(parts.size, at => parts[at].text(at, false)).join(" x ").char_list()
+  after = List.filled_by(parts.size, at => parts[at].text(at, is_changed(at))).join(" x ")
+  between(before, all_of(before), after.char_list()).map(each => (each.span, text_of(each.text)))
+}
+
+test "a row's drops and additions are those that each would be alone" (parts: Parts) {
+  alone = List.filled_by(parts.size, one => edits_to(parts, at => at == one))
+  expect edits_to(parts, _ => true) == alone.flat_map(each => copy each)
+}

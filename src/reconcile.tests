@@ -217,3 +217,100 @@ test "rows that all show one new text never put a word in it twice" (acts: Acts,
   made = outcome(distinct[..acts.size].join(" "), rows).0.replace(",", "").words().list()
   expect Set.of(made.map(word => copy word)).size == made.size
 }
+
+// Which of two rows make a change, if they show its word.
+table Makers | rows: [Bool; 2] {
+  nobody     | [false, false]
+  first      | [true, false]
+  second     | [false, true]
+  both       | [true, true]
+}
+
+type Fate = dropped | doubled | respelled
+
+// A word of a text, which may repeat the one before it, and what the scholar does to it. Each of
+// those changes is one edit, however many rows make it.
+data Slot { is_repeat: Bool, fate: Fate, changers: Makers, adders: Makers, markers: Makers }
+
+type Slots = List<Slot> where 2 <= it.size <= 6
+
+// Leaves one of each run of like words to be dropped, doubled or respelled. With two, the rows may
+// read just as a respelling throughout does, or one change may hide the other.
+fn one_fate_per_word(take slots: Slots) -> Slots {
+  var is_taken = false
+  for edit slot in slots {
+    is_taken = is_taken and slot.is_repeat
+    if is_taken { slot.changers = :nobody }
+    is_taken = is_taken or slot.changers != :nobody
+  }
+
+  slots
+}
+
+// For each slot, its word, the one that's added after it, and the mark that's put before it.
+const makings: List<(Text, Text, Text)> = [
+  ("konungr", "þá", "["),
+  ("ok", "fé", "("),
+  ("við", "hárfagri", "*"),
+  ("því", "mjǫk", "†"),
+  ("Haraldr", "slembir", "«"),
+  ("en", "út", "?"),
+]
+
+fn word_at(slots: Slots, at: Size) -> Text {
+  makings[slots[..at + 1].find_last_where(slot => not slot.is_repeat) else 0].0
+}
+
+fn Slot.meets(self, fate: Fate) -> Bool { @fate == fate and @changers != :nobody }
+
+fn typed_at(slots: Slots, at: Size, row: Size) -> List<Text> {
+  (slot, word, (_, addition, mark)) = (slots[at], word_at(slots, at), makings[at])
+  lead = if slot.markers.rows[row] and not slot.meets(:dropped) { mark } else { "" }
+  var typed: List<Text> = match slot.fate {
+    _ if not slot.changers.rows[row] => [lead + word]
+    :dropped => []
+    :doubled => [lead + word, word]
+    :respelled => ["{lead}{word}u"]
+  }
+
+  if slot.adders.rows[row] { typed.push(addition) }
+  typed
+}
+
+// Returns the text that two overlapping rows give. Each may leave out the text's far end.
+fn after_two_rows(slots: Slots) -> Text {
+  last = slots.size - 1
+  shown = [(0, last - each(0, 1)), (each(0..min(3, last)), last)]
+  rows: List<Row> = List.filled_by(2, row => {
+    (from, to) = shown[row]
+    typed = List.filled_by(to - from + 1, at => typed_at(slots, from + at, row))
+    (from, to, typed.flat_map(each => copy each).join(" "))
+  })
+
+  outcome(List.filled_by(slots.size, at => word_at(slots, at)).join(" "), rows).0
+}
+
+test "whatever else two rows change, no word is dropped or added twice" (drawn: Slots) {
+  slots = one_fate_per_word(drawn)
+  made = after_two_rows(slots).char_list()
+  found = words.find(made).map(word => text_of(made[word.start..word.end]))
+  for (word, addition, _) in makings {
+    own = List.filled_by(slots.size, at => at).filter(at => word_at(slots, at) == word)
+    least = own.size - own.count(at => slots[at].meets(:dropped))
+    most = own.size + own.count(at => slots[at].meets(:doubled))
+    expect least <= found.count(each => each == word or each == "{word}u") <= most
+    expect found.count(each => each == "{word}u") <= own.count(at => slots[at].meets(:respelled))
+    expect found.count(each => each == addition) <= 1
+  }
+}
+
+test "whatever else two rows change, a mark is put once at most, and on its own word" (
+  drawn: Slots,
+) {
+  slots = one_fate_per_word(drawn)
+  made = after_two_rows(slots)
+  for at in 0..slots.size {
+    mark = makings[at].2
+    expect made.count(mark) == made.count(mark + word_at(slots, at)) <= 1
+  }
+}

@@ -122,3 +122,33 @@ test "an edit is refused if the transcription wouldn't be well-formed, or read a
   expect rewritten_tei("a ]] >", "a ]]>") is none
   expect rewritten_tei("]] >", "") == ""
 }
+
+// A word of a text, and what a row does to it and after it.
+data Item { size: u8, is_dropped: Bool, added_size: u8?, has_comma: Bool }
+
+type Items = List<Item> where it.size <= 6
+
+// Each number gives a different word. They're short or long, and all are spelled much alike.
+fn word_for(number: Int, size: u8) -> Text { "þ{number}{"a".repeat(size % 12)}" }
+
+test "a word that a row leaves as it was keeps its markup, whatever is dropped or added" (
+  items: Items,
+) {
+  var written = List<Text>(), typed = List<Text>(), kept = List<Text>()
+  for at, item in items {
+    word = word_for(at, item.size)
+    marked = "&#254;<c n='{at}'/>{word.trim_prefix("þ")}"
+    comma = if item.has_comma { "," } else { "" }
+    written.push(marked + comma)
+    if not item.is_dropped {
+      typed.push(word + comma)
+      kept.push(marked)
+    }
+
+    if item.added_size is some(size) { typed.push(word_for(10 + at, size)) }
+  }
+
+  made = rewritten_tei("x {written.join(" ")} x", "x {typed.join(" ")} x")
+    else panic("the edit was refused")
+  for each in kept { expect made.contains(each) }
+}
