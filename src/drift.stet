@@ -15,7 +15,7 @@ data Drift {
 }
 
 fn Drift.new(earlier: [Char], current: [Char]) -> Drift {
-  changes = edits.between(earlier, edits.all_of(earlier), current)
+  changes = edits.differences(earlier, current)
   var disturbed = List<Span>()
   for reach in changes.map(change => change.reach).sorted_by(each => each.start) {
     if edit disturbed.last() is some(last) and reach.start <= last.end {

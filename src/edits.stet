@@ -131,6 +131,14 @@ pub fn between(text: [Char], excerpt: Span, wanted: [Char]) -> List<Edit> {
   before = words.tokens(text[excerpt.start..excerpt.end])
   after = words.tokens(wanted)
   offsets = offsets_of(before, excerpt.start)
+  hunks(align.steps_by_word(before, after)).map(hunk => edit_for(hunk, before, after, offsets))
+}
+
+// Returns roughly how two versions of a whole text differ.
+pub fn differences(earlier: [Char], current: [Char]) -> List<Edit> {
+  if earlier == current { return [] }
+  (before, after) = (words.tokens(earlier), words.tokens(current))
+  offsets = offsets_of(before, 0)
   hunks(align.steps(before, after)).map(hunk => edit_for(hunk, before, after, offsets))
 }
 
