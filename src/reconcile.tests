@@ -314,3 +314,38 @@ test "whatever else two rows change, a mark is put once at most, and on its own 
     expect made.count(mark) == made.count(mark + word_at(slots, at)) <= 1
   }
 }
+
+test "rows that may each drop one of two like words, and add another there, both come back" {
+  source = "tók við við því"
+  rival: Row = each((0, 3, "tók við fé því"), (2, 3, "fé því"), (2, 3, "því"))
+  expect outcome(source, [(0, 3, "tók þá við því"), rival]) == (source, [0, 1])
+  expect outcome("a a a", [(0, 1, "x a"), (1, 2, "a y")]) == ("a a a", [0, 1])
+  expect outcome("a b a b", [(0, 3, "x y a b"), (0, 3, "a b z w")]) == ("a b a b", [0, 1])
+}
+
+test "rows that may each double a word, and drop another there, both come back" {
+  expect outcome("ok við því", [(0, 1, "við við"), (1, 2, "við við")]) == ("ok við því", [0, 1])
+}
+
+test "an edit to a word isn't given to the one that another row may have put in its place" {
+  (source, reworded) = each(
+    ("konungr Olafr kom", "Óláfur helgi kom"),
+    ("konungr ok Olafr", "Olafr ok konungr"),
+    ("Olafr ok Olafs", "Olafs ok Olafr"),
+    ("Olafr Olafr kom", "helgi Olafr kom"),
+  )
+
+  marked = source.cut_text("Olafr").0 + "[Olafr]" + (source.cut_text("Olafr").1 else "")
+  expect outcome(source, [(0, 2, reworded), (0, 2, marked)]) == (source, [0, 1])
+  expect outcome(source, [(0, 2, reworded)]) == (reworded, [])
+}
+
+test "like words side by side can still be respelled, or all replaced by one, a row at a time" {
+  expect outcome("við við", [(0, 1, "viðr við"), (0, 1, "við vit")]) == ("viðr vit", [])
+  expect outcome("ok ok jarl", [(0, 2, "en ok jarl"), (0, 2, "ok en jarl"), (2, 2, "hersir")])
+    == ("en en hersir", [])
+  expect outcome("kgr kgr", [(0, 1, "konungr konungr"), (0, 1, "kgr, kgr")])
+    == ("konungr, konungr", [])
+  expect outcome("hn kgr kom", [(0, 1, "hon konungr"), (1, 2, "konungr fór")])
+    == ("hon konungr fór", [])
+}
