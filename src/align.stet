@@ -36,6 +36,12 @@ fn paired_cost(first: [Char], second: [Char]) -> Int {
   3 + 2 * (max(first.size, second.size) - head - tail)
 }
 
+// Whether two words share at least half of the longer one, at their starts and ends.
+pub fn are_alike(first: [Char], second: [Char]) -> Bool {
+  (head, tail) = shared_ends(first, second)
+  2 * (head + tail) >= max(first.size, second.size)
+}
+
 fn is_word(token: [Char]) -> Bool { words.is_word_char(token[0]) }
 
 // Each word that's kept takes `word_bonus` off the cost.

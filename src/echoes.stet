@@ -16,14 +16,14 @@ fn shows(site: Site, other: Site, requests: [Request]) -> Bool {
 
 // Returns the word that's respelled at the site, if that's all that happens there.
 fn respelled(text: [Char], site: Site) -> [Char]? {
-  if site.shares.any(share => share.changes.any(change => not change.is_respelling)) { return none }
+  if not site.is_respelling() { return none }
   text[site.reach.start..site.reach.end]
 }
 
 // Whether two sites that write the same thing may be one edit. They aren't if one row has both, if
 // no row at either shows the other, or if they respell a word that the text already repeats.
 fn may_be_one(text: [Char], requests: [Request], first: Site, second: Site) -> Bool {
-  first.shares.all(one => second.shares.all(other => one.row != other.row))
+  first.has_no_row_of(second)
     and (shows(first, second, requests) or shows(second, first, requests))
     and (respelled(text, first) is none or respelled(text, first) != respelled(text, second))
 }

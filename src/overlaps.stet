@@ -81,6 +81,15 @@ pub spec fn Site.has_row(self, row: Int) -> Bool {
   any share in @shares { share.row == row }
 }
 
+pub fn Site.has_no_row_of(self, other: Site) -> Bool {
+  @shares.all(one => other.shares.all(theirs => one.row != theirs.row))
+}
+
+// Whether all that happens at the site is that one word is replaced by one word.
+pub fn Site.is_respelling(self) -> Bool {
+  @shares.all(share => share.changes.all(change => change.is_respelling))
+}
+
 // Whether these are edits of one row, in the order that it has them.
 spec fn is_run(run: [Member]) -> Bool {
   run.size > 0 and every j in 0..run.size {

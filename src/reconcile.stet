@@ -1,6 +1,7 @@
 // Decides among the edits that a sheet's rows make to one text.
 //
 // A row is accepted whole or not at all, since half of a rewording can be worse than none.
+import ./doubts
 import ./echoes
 import ./edits { Edit, in_order }
 import ./overlaps { Request, Site, are_in_order, find_sites, is_clear_of, is_from, joint }
@@ -118,11 +119,13 @@ pub fn reconcile(text: [Char], requests: [Request]) -> Verdict {
 
   claim result.is_contested.size == requests.size
 
-  // A row is contested if `find_contested` says so, or if another may be making its addition too.
+  // A row is contested if `find_contested` says so, if another may be making its addition too, or
+  // if its edit and another row's may have been meant for the same words.
   claim every row, is_marked in result.is_contested {
     is_marked
       == (find_contested(text, requests, find_sites(requests))[row]
-        or any site in echoes.find(text, requests, find_sites(requests)) { site.has_row(row) })
+        or (any site in echoes.find(text, requests, find_sites(requests)) { site.has_row(row) })
+        or any site in doubts.find(text, requests, find_sites(requests)) { site.has_row(row) })
   }
 
   // No edit is accepted twice. Where two rows' edits meet, only one of those rows is followed.
@@ -165,9 +168,11 @@ pub fn reconcile(text: [Char], requests: [Request]) -> Verdict {
 
   sites = find_sites(requests)
   repeats = echoes.find(text, requests, sites)
-  prove if requests.size == 1 { repeats.is_empty() }
+  doubtful = doubts.find(text, requests, sites)
+  prove if requests.size == 1 { repeats.is_empty() and doubtful.is_empty() }
   var is_contested = find_contested(text, requests, sites)
   mark_rows(edit is_contested, repeats)
+  mark_rows(edit is_contested, doubtful)
   var accepted = List<Edit>(), unmade = List.filled(requests.size, List<Edit>())
   for at, site in sites {
     invariant in_order(accepted) and is_one_row_at_a_time(accepted, requests)
