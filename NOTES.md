@@ -1,16 +1,13 @@
 # Notes
 
 ## Open questions
-- **What if rows of different sheets contradict each other, though each would be made alone?** Taken
-  as for rows of one sheet, so they all come back (rule 2). That includes edits that touch, an edit
-  among words that another row seems to have moved, and what may be one addition in two places.
-- **What if the sheets' edits to a text only fail together,** by forming a marker or breaking its XML?
-  Taken as for one sheet, so all of that text's edited rows come back (rules 4, 10 and 11).
-- **In a changed text, may one sheet's rows show that another's edit would land in a copy?** Taken as
-  yes, as for rows of one sheet. That row comes back, though its sheet alone would edit the copy.
+- **What if two rows replace like words side by side by the same word?** `við við` becomes `þá við` in
+  one and `við þá` in the other. Each may have dropped a við and added þá, which rule 1 would make once.
+  But that's also just how a sheet reads when every ▸við◂ is replaced. Taken as that, so both are made.
 
 ## Rules that must always hold
-1. An edit that I make in several overlapping excerpts is made once in the text.
+1. An edit that I make in several overlapping excerpts is made once in the text, and only to the word
+   that I made it to, whatever else those rows change.
 2. If my rows contradict each other, none of them wins. They come back to me in a smaller sheet.
 3. Deleting a row from the sheet deletes nothing from a text.
 4. Every byte outside my accepted edits stays as it was, and so does every line marker.
@@ -59,6 +56,12 @@ With `--tei`, the rules under TEI, here and in README.md, replace the others whe
   between that it doesn't make too.
 - Two rows also contradict each other if they write the same word or punctuation side by side, where
   one of them shows both places, since that may be one addition. To get both, put them in one row.
+- A row can be read in two ways where it moves a word, rewords words side by side, or drops, adds or
+  replaces a word beside one like any that it drops or adds. Another row's edit there, or at its edge,
+  contradicts it, unless some row makes both. Two replacements of a word by a word only contradict each
+  other there if they have the same old word or the same new word, but not both.
+- It isn't rewording to replace a word by one that's spelled much like it, which means that they share
+  at least half of the longer one, at their starts and ends.
 - Markers can't be added or removed from a sheet. Those in a deleted word stay. A row that types one
   comes back, and if edits form one between them, so do all of that text's edited rows.
 - If the letters on both sides of a marker are replaced, the old and new spellings are lined up letter
@@ -89,6 +92,12 @@ With `--tei`, the rules under TEI, here and in README.md, replace the others whe
 - Markers are the same if they're the same forms, in any order, whether they were given or the default.
 - A sheet that's named twice counts once, and so does a copy of it with the same rows.
 - An error names one sheet, or one pair, even if there are more. With one sheet, it needn't name it.
+- Rows of different sheets contradict each other just as rows of one sheet do, even if each would be
+  made alone. So they all come back.
+- If the sheets' edits to a text only fail together, by forming a marker or breaking its XML, all of
+  that text's edited rows come back.
+- In a changed text, a row comes back if another sheet's rows show that its edit would land in a copy,
+  though its sheet alone would edit the copy.
 - Where several sheets have edited rows in a text, those that come back are in the text's order.
 - If one sheet's edits to a text fail together, only that sheet's rows there come back.
 - A word that only a third sheet edits still keeps two like additions apart. If one sheet makes both,
@@ -110,7 +119,7 @@ With `--tei`, the rules under TEI, here and in README.md, replace the others whe
 - A `¦` that a row shows has to read as it's left, but one just outside its excerpt needn't stay. So
   with `--context 0`, konungr can be deleted from `ok¦konungr¦fór`, or have a comma put after it.
 - To move a `<` or a `¦` counts as adding one. A row may seem to do that if it swaps the words on
-  either side of it.
+  either side of it, or drops a word with its `¦` and adds a word with another.
 - What's typed in place of a `¦` goes before the markup, except for letters that begin the next word.
 - A row that puts a space where a word is divided comes back even if a hyphen there would leave the
   space showing. A divided word can be deleted if its hyphen keeps the words on either side apart.
