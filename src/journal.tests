@@ -256,3 +256,18 @@ test "others can't read a text from a private folder at any moment" {
   seen = meanwhile + open_to_others("texts")
   expect not seen.has("old b") and not seen.has("new b")
 }
+
+// A file's mode, owner and group. The fake disk has no ACLs, so those are in test/permissions.py.
+fn access(path: Path) -> (Int, Int, Int)? {
+  file_details.metadata(path, follow: false).map(found => (found.mode, found.user, found.group))
+}
+
+test "an undo doesn't give a text back to its old owner" {
+  file_details.chown("texts/sub/b", 1001, none)
+  expect commit(texts(), changes) == 1
+  file_details.chown("texts/sub/b", each(0, 1002), none)
+  wanted = access("texts/sub/b")
+  expect reopen(texts(), 1) fails CannotUndo.other_access("sub/b")
+  expect recover(texts()) == :not_needed
+  expect (state(), access("texts/sub/b")) == ("new a, new b", wanted)
+}
