@@ -271,3 +271,12 @@ test "an undo doesn't give a text back to its old owner" {
   expect recover(texts()) == :not_needed
   expect (state(), access("texts/sub/b")) == ("new a, new b", wanted)
 }
+
+test "a commit keeps a text's setgid bit, and can be undone" {
+  file_details.chmod("texts/a", 0o2775)
+  expect commit(texts(), changes) == 1
+  expect access("texts/a") == (0o2775, 0, 0)
+  reopen(texts(), 1)
+  expect recover(texts()) == :rolled_back([])
+  expect (state(), access("texts/a")) == ("old a, old b", (0o2775, 0, 0))
+}

@@ -64,3 +64,9 @@ def expect_refusal():
 commit(lambda: share({1001: 6, 1002: 6}))
 share({1001: 6})
 expect_refusal()
+
+# The folder is shared.
+commit(lambda: subprocess.run(["chmod", "-R", "2775", "c"], check=True))
+run("undo", "c", "1")
+expect_texts(OLD)
+assert permissions()[0] == "0o102775"
