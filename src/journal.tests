@@ -69,25 +69,67 @@ test "an undo doesn't publish a text that has been made private since" {
   expect file_details.metadata("texts/sub/b", follow: false)?.mode == 0o600
 }
 
-type Mode = Int where 0 <= it <= 0o777
+type Mode = Int where 0 <= it <= 0o7777
 
-fn mode_and_group(path: Path) -> (Int, Int)? {
-  file_details.metadata(path, follow: false).map(found => (found.mode, found.group))
+// A file's mode, owner and group. The fake disk has no ACLs, so those are in test/permissions.py.
+fn access(path: Path) -> (Int, Int, Int)? {
+  file_details.metadata(path, follow: false).map(found => (found.mode, found.user, found.group))
 }
 
-test "an undo never changes who may use a text" (mode: Mode, is_regrouped: Bool) {
+// Gives a text to one of two users and one of two groups, and has the commands run as root or else
+// as the first of each.
+fn set_up_access(path: Path, mode: Mode) {
   Disk.ignores_modes = true
-  file_details.chmod("texts/sub/b", mode)
+  file_details.chown(path, each(1001, 1002), each(100, 200))
+  file_details.chmod(path, mode)
+  (Disk.user, Disk.group) = each((0, 0), (1001, 100))
+}
+
+test "a commit keeps all of a text's permissions that it can, and an undo brings back the rest" (
+  mode: Mode,
+) {
+  set_up_access("texts/a", mode)
+  (_, user, group) = access("texts/a") else panic("the text is missing")
   expect commit(texts(), changes) == 1
-  flipped = each(0, 0o400, 0o200, 0o040, 0o020, 0o004, 0o002)
-  file_details.chmod("texts/sub/b", mode ^ flipped)
-  if is_regrouped { file_details.chown("texts/sub/b", none, 77) }
-  wanted = mode_and_group("texts/sub/b")
+  (new_mode, new_user, new_group) = access("texts/a") else panic("the text is missing")
+  expect (new_user, new_group) == if Disk.user == 0 { (user, group) } else { (1001, 100) }
+  lost = (if new_user == user { 0 } else { 0o4000 }) | (if new_group == group { 0 } else { 0o2000 })
+
+  // Another group may get fewer rights than the old one had, and everyone else then may too.
+  compared = if new_group == group { 0o7777 } else { 0o7700 }
+  expect (new_mode & compared) == (mode & compared & ~lost) and (new_mode & ~mode) == 0
+
+  reopen(texts(), 1)
+  expect recover(texts()) == :rolled_back([])
+  expect (state(), access("texts/a")) == ("old a, old b", (mode, user, group))
+}
+
+type Adjustment = flip(bits: Mode) | give_away | regroup
+
+// Changes a file's permissions as root, and returns them.
+fn adjust(path: Path, how: Adjustment) -> (Int, Int, Int)? {
+  (mode, _, _) = try access(path)
+  user = replace(edit Disk.user, 0)
+  match how {
+    :flip(bits) => file_details.chmod(path, mode ^ bits)
+    :give_away => file_details.chown(path, 77, none)
+    :regroup => file_details.chown(path, none, 77)
+  }
+
+  Disk.user = user
+  access(path)
+}
+
+test "an undo never changes who may use a text" (mode: Mode) {
+  set_up_access("texts/sub/b", mode)
+  before = access("texts/sub/b")
+  expect commit(texts(), changes) == 1
+  wanted = adjust("texts/sub/b", each(:flip(1 << each(0..12)), :give_away, :regroup))
 
   reopen(texts(), 1) catch _ {}
   _ = recover(texts())
-  expect mode_and_group("texts/sub/b") == wanted
-  expect state() == if flipped == 0 and not is_regrouped { "old a, old b" } else { "new a, new b" }
+  expect access("texts/sub/b") == wanted
+  expect state() == if wanted == before { "old a, old b" } else { "new a, new b" }
 }
 
 type Damage = removed | emptied | lengthened | overwritten(Str) | made_a_link | made_a_folder
@@ -233,6 +275,29 @@ test "a file that's saved at any moment keeps what was saved" {
   expect io.read_text("texts/a") == "their a"
 }
 
+test "permissions that are changed at any moment stay so, and the commit is all or nothing" {
+  set_time_limit(120s)
+  how: Adjustment = each(:flip(0o2004), :give_away)
+  some(some(wanted)) = interrupt(each(Job.all), () => adjust("texts/a", how)) else return
+  expect recover(texts()) == :not_needed
+  expect access("texts/a") == wanted
+  expect state() is "old a, old b" | "new a, new b"
+}
+
+test "permissions that are changed after a crash stay so, even if the rollback is cut short too" {
+  Disk.supports_swaps = each(true, false)
+  commit_half()
+  wanted = adjust("texts/a", :flip(0o2004))
+  io.sync("texts/a")
+  cut = each(0..=30)
+  Disk.power_loss_after = cut
+  is_done = (recover(texts()) == :rolled_back([])) catch _ { false }
+  if cut == 30 { expect is_done }  // So no point was left out.
+  Disk.restart(each(0..10))
+  expect recover(texts()) is :not_needed | :rolled_back([])
+  expect (state(), access("texts/a")) == ("old a, old b", wanted)
+}
+
 // Returns the contents of the files below a folder that other users could reach and read.
 fn open_to_others(folder: Path) -> List<Text> {
   var found = List<Text>()
@@ -255,11 +320,6 @@ test "others can't read a text from a private folder at any moment" {
   meanwhile = interrupt(each(Job.all), () => open_to_others("texts")) else []
   seen = meanwhile + open_to_others("texts")
   expect not seen.has("old b") and not seen.has("new b")
-}
-
-// A file's mode, owner and group. The fake disk has no ACLs, so those are in test/permissions.py.
-fn access(path: Path) -> (Int, Int, Int)? {
-  file_details.metadata(path, follow: false).map(found => (found.mode, found.user, found.group))
 }
 
 test "an undo doesn't give a text back to its old owner" {

@@ -1,5 +1,6 @@
 #!/usr/bin/env python3
 """Applies and undoes commits on a real disk, which has the ACLs that the simulated one lacks."""
+import itertools
 import os
 import shutil
 import struct
@@ -53,20 +54,45 @@ def commit(set_up):
     assert permissions() == before, (before, permissions())
 
 
-def expect_refusal():
+def remove_acl():
+    if ACL in os.listxattr(TEXT):
+        os.removexattr(TEXT, ACL)
+
+
+SET_UPS = [
+    lambda: None,
+    lambda: share({1001: 6, 1002: 6}),
+    lambda: share({1002: 6}, "c/.concord", "system.posix_acl_default"),
+    lambda: subprocess.run(["chmod", "-R", "2775", "c"], check=True),
+    lambda: (share({1001: 6}), TEXT.chmod(0o7770)),
+]
+CHANGES = [
+    lambda: None,
+    lambda: share({1001: 6}),
+    lambda: share({1001: 6, 1002: 4}),
+    remove_acl,
+    lambda: TEXT.chmod(TEXT.stat().st_mode ^ 0o2000),
+]
+if os.geteuid() == 0:
+    SET_UPS.append(lambda: (os.chown(TEXT, 1001, 100), TEXT.chmod(0o6770)))
+    CHANGES.append(lambda: os.chown(TEXT, 1002, -1))
+
+for set_up, change in itertools.product(SET_UPS, CHANGES):
+    # An undo is refused if, and only if, the permissions have changed since the commit.
+    commit(set_up)
+    committed = permissions()
+    change()
     wanted = permissions()
-    assert TEXT.name in run("undo", "c", "1", expected=2).stderr
-    expect_texts(NEW)
-    assert permissions() == wanted
+    if wanted == committed:
+        run("undo", "c", "1")
+        expect_texts(OLD)
+    else:
+        assert TEXT.name in run("undo", "c", "1", expected=2).stderr
+        expect_texts(NEW)
+        assert permissions() == wanted
 
-
-# A user is taken out of the ACL after the commit.
-commit(lambda: share({1001: 6, 1002: 6}))
-share({1001: 6})
-expect_refusal()
-
-# The folder is shared.
-commit(lambda: subprocess.run(["chmod", "-R", "2775", "c"], check=True))
-run("undo", "c", "1")
-expect_texts(OLD)
-assert permissions()[0] == "0o102775"
+        # If the commit had crashed, it would be rolled back all the same.
+        os.rename("c/.concord/commit-1", "c/.concord/pending")
+        run("recover", "c")
+        expect_texts(OLD)
+    assert permissions() == wanted, (wanted, permissions())
