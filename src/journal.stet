@@ -13,6 +13,7 @@ import file_changes
 import file_details
 import io
 import sha256
+import ./permissions { Permissions }
 
 pub const home = ".concord"
 const draft = ".concord/draft"
@@ -22,7 +23,17 @@ pub const pending = ".concord/pending"
 pub data Change { name: Text, before: Text, after: Text }
 
 type Digest = [u8; 32]
-data Entry { name: Text, before: Digest, after: Digest }
+
+// The two versions' permissions differ if the user couldn't keep the owner or the group. Earlier
+// releases didn't record them.
+data Entry {
+  name: Text,
+  before: Digest,
+  after: Digest,
+  old_permissions: Permissions? = none,
+  new_permissions: Permissions? = none,
+}
+
 data Manifest { entries: List<Entry> }
 
 Manifest is Bytes { is_saved = true }
@@ -82,6 +93,22 @@ fn mend_exchange(folder: io.Folder, slot: Str, name: Str) -> Bool {
   not folder.exists(aside)
 }
 
+fn fill_slot(folder: io.Folder, slot: Str, change: Change) -> Entry {
+  claim if succeeds {
+    result.name == change.name and result.before == sha256.sha256(change.before)
+  }
+
+  old_permissions = permissions.of(folder, change.name)
+  folder.stage(change.name, change.after, at: slot, durable: false)
+  Entry {
+    name: change.name,
+    before: sha256.sha256(change.before),
+    after: sha256.sha256(change.after),
+    old_permissions,
+    new_permissions: permissions.of(folder, slot),
+  }
+}
+
 fn prepare(folder: io.Folder, changes: [Change]) -> Manifest {
   // A commit is only pending once all that it takes to roll it back is on the disk.
   claim before io.Folder.rename(_, _, _, _, _) { io.Folder.sync_tree returned _ }
@@ -90,16 +117,8 @@ fn prepare(folder: io.Folder, changes: [Change]) -> Manifest {
   claim if succeeds { io.Folder.rename returned _ }
 
   folder.make_folders(draft, mode: 0o700)  // A text may be private only because its folder is.
-  for index, change in changes {
-    folder.stage(change.name, change.after, at: "{draft}/{index}", durable: false)
-  }
-
   manifest = Manifest {
-    entries: changes.map(change => Entry {
-      name: change.name,
-      before: sha256.sha256(change.before),
-      after: sha256.sha256(change.after),
-    }),
+    entries: List.filled_by(changes.size, at => fill_slot(folder, "{draft}/{at}", changes[at])),
   }
 
   folder.save("{draft}/manifest", bytes.encode(manifest), durable: false)
@@ -211,13 +230,31 @@ pub CannotUndo is Shown {
       :no_commit(number) => "there's no commit {number}"
       :changed_since(name) => "{name} has changed since that commit, so nothing was undone"
       :damaged(name) => "the old version of {name} is gone or changed, so nothing was undone"
-      :other_access(name) => "{name} has another mode or group now, so nothing was undone"
+      :other_access(name) => {
+        "{name} has another mode, owner, group or ACL now, so nothing was undone"
+      }
     }
   }
 }
 
-fn access_to(folder: io.Folder, name: Str) -> (Int, Int)? {
-  file_details.metadata_in(folder, name).map(found => (found.mode, found.group))
+// Whether the text has the permissions that the commit gave it. If those weren't recorded, they
+// were the old version's without any setuid, setgid or sticky bit, and only root kept the owner.
+fn is_as_committed(folder: io.Folder, slot: Str, entry: Entry) -> Bool {
+  now = permissions.of(folder, entry.name)
+  if entry.new_permissions is not none { return now == entry.new_permissions }
+  old_version = permissions.of(folder, slot) else return false
+  committer = (permissions.of(folder, "{parent_of(slot)}/manifest") else return false).user
+  user = if committer == 0 { old_version.user } else { committer }
+  now == Permissions { ..old_version, mode: old_version.mode & 0o777, user }
+}
+
+// Whether to put the old version back would reverse no change to the text's permissions, and make
+// none either. It's a file of its own, so it brings its permissions with it.
+fn may_go_back(folder: io.Folder, slot: Str, entry: Entry) -> Bool {
+  old_version = permissions.of(folder, slot)
+  if old_version == permissions.of(folder, entry.name) { return true }
+  is_as_committed(folder, slot, entry)
+    and (entry.old_permissions is none or old_version == entry.old_permissions)
 }
 
 // Marks a commit as unfinished, so that `recover` rolls it back.
@@ -229,11 +266,7 @@ pub fn reopen(folder: io.Folder, number: Int) {
     if digest_of(folder, entry.name) != entry.after { fail CannotUndo.changed_since(entry.name) }
     if digest_of(folder, slot) != entry.before { fail CannotUndo.damaged(entry.name) }
     if folder.is_open_for_writing(entry.name) == true { fail folder.error(entry.name, :busy) }
-
-    // The old version is a file of its own, so it brings its permissions back with it.
-    if access_to(folder, slot) != access_to(folder, entry.name) {
-      fail CannotUndo.other_access(entry.name)
-    }
+    if not may_go_back(folder, slot, entry) { fail CannotUndo.other_access(entry.name) }
   }
 
   folder.rename(done, pending)

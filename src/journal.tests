@@ -340,3 +340,45 @@ test "a commit keeps a text's setgid bit, and can be undone" {
   expect recover(texts()) == :rolled_back([])
   expect (state(), access("texts/a")) == ("old a, old b", (0o2775, 0, 0))
 }
+
+// What earlier releases saved.
+data OldEntry { name: Text, before: Digest, after: Digest }
+data OldManifest { entries: List<OldEntry> }
+
+OldManifest is Bytes
+
+test "a commit by an earlier release can be undone, unless permissions have changed since" {
+  file_details.chown("texts/a", 1002, 100)
+  file_details.chown("texts/sub/b", 1002, 100)
+  file_details.chmod("texts/a", each(0o664, 0o2775))
+  (Disk.user, Disk.group) = each((0, 0), (1001, 100), (1002, 100))
+  before = access("texts/a")
+  expect commit(texts(), changes) == 1
+  (mode, _, _) = access("texts/a") else panic("the text is missing")
+  file_details.chmod("texts/a", mode & 0o777)
+  entries = read_manifest(texts(), ".concord/commit-1").entries.map(entry => {
+    OldEntry { name: entry.name, before: entry.before, after: entry.after }
+  })
+
+  texts().save(".concord/commit-1/manifest", bytes.encode(OldManifest { entries }))
+  if each(none, Adjustment.flip(0o020), :flip(0o1000), :give_away, :regroup) is some(how) {
+    _ = adjust("texts/a", how)
+    expect reopen(texts(), 1) fails CannotUndo.other_access("a")
+  } else {
+    reopen(texts(), 1)
+    expect recover(texts()) == :rolled_back([])
+    expect (state(), access("texts/a")) == ("old a, old b", before)
+  }
+}
+
+test "if only the old version's permissions have changed, an undo is refused" {
+  expect commit(texts(), changes) == 1
+  file_details.chmod("texts/.concord/commit-1/0", 0o666)
+  expect reopen(texts(), 1) fails CannotUndo.other_access("a")
+
+  // If both have changed alike, as by chmod -R, there's nothing to reverse.
+  file_details.chmod("texts/a", 0o666)
+  reopen(texts(), 1)
+  expect recover(texts()) == :rolled_back([])
+  expect (state(), access("texts/a")) == ("old a, old b", (0o666, 0, 0))
+}

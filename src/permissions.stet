@@ -1,0 +1,26 @@
+// Who may do what with a file.
+import file_details
+import io
+import unix { FileInfo }
+
+// `acl` is the POSIX ACL as Linux stores it, and is empty if the file has none.
+pub data Permissions { mode: Int, user: Int, group: Int, acl: List<u8> }
+
+fn acl_of(file: io.File) -> List<u8> {
+  match FileInfo.get_attribute(file.handle, "system.posix_acl_access") {
+    :ok(acl) => acl
+    :failed(:missing | :unsupported) => []
+    :failed(reason) => fail file.error(reason)
+  }
+}
+
+// Returns none unless there's a regular file with this name.
+pub fn of(folder: io.Folder, name: Str) -> Permissions? {
+  file = folder.open(name) catch e {
+    if e.reason is :missing | :link | :is_folder | :not_folder | :not_file { return none }
+    fail e
+  }
+
+  found = file_details.metadata_of(file)
+  Permissions { mode: found.mode, user: found.user, group: found.group, acl: acl_of(file) }
+}
