@@ -99,7 +99,7 @@ fn fill_slot(folder: io.Folder, slot: Str, change: Change) -> Entry {
   }
 
   old_permissions = permissions.of(folder, change.name)
-  folder.stage(change.name, change.after, at: slot, durable: false)
+  permissions.stage(folder, change.name, change.after, at: slot)
   Entry {
     name: change.name,
     before: sha256.sha256(change.before),

@@ -24,3 +24,22 @@ pub fn of(folder: io.Folder, name: Str) -> Permissions? {
   found = file_details.metadata_of(file)
   Permissions { mode: found.mode, user: found.user, group: found.group, acl: acl_of(file) }
 }
+
+const setuid = 0o4000
+const setgid = 0o2000
+const sticky = 0o1000
+
+// Writes a new file `at`, to take the place of `name`, with all of its permissions that this user
+// can keep. It isn't synced.
+pub fn stage(folder: io.Folder, name: Str, contents: [u8], at: Str) {
+  folder.stage(name, contents, at: at, durable: false)
+
+  // That leaves out three bits, two of which would lend another owner's or group's rights.
+  original = of(folder, name) else return
+  staged = of(folder, at) else fail folder.error(at, :missing)
+  var allowed = sticky
+  if staged.user == original.user { allowed |= setuid }
+  if staged.group == original.group { allowed |= setgid }
+  mode = staged.mode | (original.mode & allowed)
+  if mode != staged.mode { file_details.set_metadata(folder, at, mode: mode) }
+}
