@@ -128,11 +128,15 @@ fn prepare(folder: io.Folder, changes: [Change]) -> Manifest {
 }
 
 fn install(folder: io.Folder, slot: Str, entry: Entry) {
-  // The version that's taken out is the one that was read, and isn't known to be open for writing.
+  // The version that's taken out is the one that was read, has the permissions that were copied,
+  // and isn't known to be open for writing.
   claim if succeeds { exchange returned _ }
   claim if succeeds {
     after exchange(_, _, _) returned _ {
       (any digest_of(_, name) returned found { name == slot and found == entry.before })
+        and (any permissions.of(_, name) returned found {
+          name == slot and found == entry.old_permissions
+        })
         and any io.Folder.is_open_for_writing(_, name) returned is_open {
           name == slot and is_open != true
         }
@@ -143,6 +147,9 @@ fn install(folder: io.Folder, slot: Str, entry: Entry) {
   exchange(folder, slot, entry.name)
   if folder.is_open_for_writing(slot) == true { fail folder.error(entry.name, :busy) }
   if digest_of(folder, slot) != entry.before { fail folder.error(entry.name, :changed) }
+  if permissions.of(folder, slot) != entry.old_permissions {
+    fail folder.error(entry.name, :changed)
+  }
 }
 
 // Returns the commit's number. After a failure, call `recover`.
@@ -167,17 +174,52 @@ pub fn commit(folder: io.Folder, changes: [Change]) -> Int {
   number
 }
 
+// Whether the text has the permissions that the commit gave it. If those weren't recorded, they
+// were the old version's without any setuid, setgid or sticky bit, and only root kept the owner.
+fn is_as_committed(folder: io.Folder, slot: Str, entry: Entry) -> Bool {
+  now = permissions.of(folder, entry.name)
+  if entry.new_permissions is not none { return now == entry.new_permissions }
+  old_version = permissions.of(folder, slot) else return false
+  committer = (permissions.of(folder, "{parent_of(slot)}/manifest") else return false).user
+  user = if committer == 0 { old_version.user } else { committer }
+  now == Permissions { ..old_version, mode: old_version.mode & 0o777, user }
+}
+
+// If the text's permissions have been changed since it was installed, puts a copy of the old
+// version in its slot that has them too. The old file itself may be another user's, or have other
+// names.
+fn pass_on_permissions(folder: io.Folder, slot: Str, entry: Entry) {
+  old_version = permissions.of(folder, slot) else return
+  if is_as_committed(folder, slot, entry) or old_version == permissions.of(folder, entry.name) {
+    return
+  }
+
+  if folder.is_open_for_writing(slot) == true { fail folder.error(entry.name, :busy) }
+  spare = "{slot}.spare"
+  folder.remove(spare)
+  permissions.stage(folder, entry.name, folder.read(slot), at: spare)
+  folder.sync(spare)
+  folder.rename(spare, slot)
+}
+
 // Returns false if somebody has changed the new version, which is then left where it is.
 fn restore(folder: io.Folder, slot: Str, entry: Entry) -> Bool {
+  seen = permissions.of(folder, entry.name)
   is_installed =
     digest_of(folder, slot) != entry.after and digest_of(folder, entry.name) == entry.after
-  if is_installed { exchange(folder, slot, entry.name) }
+  if is_installed {
+    pass_on_permissions(folder, slot, entry)
+    exchange(folder, slot, entry.name)
+  }
 
   // The slot is about to be removed, and another program may have opened or saved the new version
-  // at the last instant. If so, that goes back.
+  // at the last instant, or changed its permissions. If so, that goes back.
   is_open = folder.is_open_for_writing(slot) == true
   if is_installed and (is_open or digest_of(folder, slot) != entry.after) {
     exchange(folder, slot, entry.name)
+  } else if is_installed and permissions.of(folder, slot) != seen {
+    exchange(folder, slot, entry.name)
+    return restore(folder, slot, entry)
   }
 
   if is_open { fail folder.error(entry.name, :busy) }
@@ -235,17 +277,6 @@ pub CannotUndo is Shown {
       }
     }
   }
-}
-
-// Whether the text has the permissions that the commit gave it. If those weren't recorded, they
-// were the old version's without any setuid, setgid or sticky bit, and only root kept the owner.
-fn is_as_committed(folder: io.Folder, slot: Str, entry: Entry) -> Bool {
-  now = permissions.of(folder, entry.name)
-  if entry.new_permissions is not none { return now == entry.new_permissions }
-  old_version = permissions.of(folder, slot) else return false
-  committer = (permissions.of(folder, "{parent_of(slot)}/manifest") else return false).user
-  user = if committer == 0 { old_version.user } else { committer }
-  now == Permissions { ..old_version, mode: old_version.mode & 0o777, user }
 }
 
 // Whether to put the old version back would reverse no change to the text's permissions, and make

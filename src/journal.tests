@@ -289,10 +289,10 @@ test "permissions that are changed after a crash stay so, even if the rollback i
   commit_half()
   wanted = adjust("texts/a", :flip(0o2004))
   io.sync("texts/a")
-  cut = each(0..=30)
+  cut = each(0..=50)
   Disk.power_loss_after = cut
   is_done = (recover(texts()) == :rolled_back([])) catch _ { false }
-  if cut == 30 { expect is_done }  // So no point was left out.
+  if cut == 50 { expect is_done }  // So no point was left out.
   Disk.restart(each(0..10))
   expect recover(texts()) is :not_needed | :rolled_back([])
   expect (state(), access("texts/a")) == ("old a, old b", wanted)

@@ -539,7 +539,7 @@ test "an editor that saves at any moment of an apply loses nothing" with scenari
   set_time_limit(120s)
   with_edited_sheet(() => {
     on_each_disk()
-    operation = each(1..=200)
+    operation = each(1..=260)
     (result, saved) = sim.pause_at_file_operation(
       operation,
       1m,
@@ -547,7 +547,7 @@ test "an editor that saves at any moment of an apply loses nothing" with scenari
       _ => write_file("sagas/more/njala", "their work"),
     )
 
-    if operation == 200 { expect saved is none }  // So no operation was left out.
+    if operation == 260 { expect saved is none }  // So no operation was left out.
     expect sagas().1 == if saved is none { respelled(njala) } else { "their work" }
     expect sagas().0 == if result.exit_code == 2 { egla } else { respelled(egla) }
   })
