@@ -116,6 +116,13 @@ fn prepare(folder: io.Folder, changes: [Change]) -> Manifest {
   claim after io.Folder.sync_tree(_, _) returned _ { io.Folder.stage never called }
   claim if succeeds { io.Folder.rename returned _ }
 
+  // It has an entry for each change.
+  claim if succeeds {
+    result.entries.size == changes.size and every at, entry in result.entries {
+      entry.name == changes[at].name and entry.before == sha256.sha256(changes[at].before)
+    }
+  }
+
   folder.make_folders(draft, mode: 0o700)  // A text may be private only because its folder is.
   manifest = Manifest {
     entries: List.filled_by(changes.size, at => fill_slot(folder, "{draft}/{at}", changes[at])),
@@ -185,9 +192,8 @@ fn is_as_committed(folder: io.Folder, slot: Str, entry: Entry) -> Bool {
   now == Permissions { ..old_version, mode: old_version.mode & 0o777, user }
 }
 
-// If the text's permissions have been changed since it was installed, puts a copy of the old
-// version in its slot that has them too. The old file itself may be another user's, or have other
-// names.
+// If the text's permissions have changed since it was installed, gives the old version the same.
+// That takes a copy, since the old file may be another user's, or have other names.
 fn pass_on_permissions(folder: io.Folder, slot: Str, entry: Entry) {
   old_version = permissions.of(folder, slot) else return
   if is_as_committed(folder, slot, entry) or old_version == permissions.of(folder, entry.name) {
@@ -204,9 +210,9 @@ fn pass_on_permissions(folder: io.Folder, slot: Str, entry: Entry) {
 
 // Returns false if somebody has changed the new version, which is then left where it is.
 fn restore(folder: io.Folder, slot: Str, entry: Entry) -> Bool {
-  seen = permissions.of(folder, entry.name)
   is_installed =
     digest_of(folder, slot) != entry.after and digest_of(folder, entry.name) == entry.after
+  seen = if is_installed { permissions.of(folder, entry.name) } else { none }
   if is_installed {
     pass_on_permissions(folder, slot, entry)
     exchange(folder, slot, entry.name)

@@ -182,6 +182,13 @@ test "a file that's edited after a crash is left alone, and its old version is k
   expect texts().read_text(kept) == "old a"
 }
 
+test "a file that's made unreadable before its turn doesn't stop a rollback" {
+  commit_half()
+  file_details.chmod("texts/sub/b", 0)
+  expect recover(texts()) == :rolled_back([])
+  expect (io.read_text("texts/a"), access("texts/sub/b")) == ("old a", (0, 0, 0))
+}
+
 test "a file that's restored by hand after a crash needs no rescue" {
   commit_half()
   io.save("texts/a", "old a")
