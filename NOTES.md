@@ -20,6 +20,8 @@
     in order.
 11. An edit that's made reads in a fresh sheet just as I typed it.
 12. The order in which I name the sheets makes no difference to the texts.
+13. A word that a row leaves as it was keeps its tags, markers and references.
+14. Neither an apply nor an undo reverses a change that I made to a text's permissions.
 
 ## Other rules
 
@@ -136,9 +138,14 @@ With `--tei`, the rules under TEI, here and in README.md, replace the others whe
   a crash. Until they do that, other users' commands fail.
 - An undo is refused if an old version in `commit-N/` is missing or has changed, as it does when it's
   edited through another hard link.
-- An undo is refused if a text's mode or group has changed since the commit. Recovery from a crash
-  can't be refused, so it gives each text the permissions that it had before the commit.
-- If a file changes during a commit, or is opened for writing, the whole commit is rolled back.
+- An undo is also refused if an old version's permissions have changed. But it goes ahead if the text
+  and its old version now have the same ones, as after `chmod -R` on the corpus, since it reverses nothing.
+- A commit by a release that didn't record permissions can't be undone if it couldn't keep a text's
+  group. Any setuid, setgid or sticky bit that it dropped comes back with the undo.
+- Recovery from a crash can't be refused. If a text's permissions have changed since it was replaced,
+  it gets its old contents and keeps those permissions.
+- If a file or its permissions change while a commit is preparing to replace it, or it's opened for
+  writing, the whole commit is rolled back.
 - An undo is refused while one of its texts is open for writing. If a rollback or an undo that has
   begun meets such a text, it stops, and every command fails until the text is closed. The next one
   then finishes the job.
