@@ -62,8 +62,8 @@ With `--tei`, the rules under TEI, here and in README.md, replace the others whe
   replaces a word beside one like any that it drops or adds. Another row's edit there, or at its edge,
   contradicts it, unless some row makes both. Two replacements of a word by a word only contradict each
   other there if they have the same old word or the same new word, but not both.
-- It isn't rewording to replace a word by one that's spelled much like it, which means that they share
-  at least half of the longer one, at their starts and ends.
+- It isn't rewording to split or join words, or to replace a word by one that's spelled much like it.
+  That means that they share at least half of the longer one, at their starts and ends.
 - Markers can't be added or removed from a sheet. Those in a deleted word stay. A row that types one
   comes back, and if edits form one between them, so do all of that text's edited rows.
 - If the letters on both sides of a marker are replaced, the old and new spellings are lined up letter

@@ -44,7 +44,8 @@ fn rewordings(text: [Char], changes: [Edit]) -> List<Rewording> {
   all.retain(each => if each.change.is_respelling {
     each.is_move or not align.are_alike(each.dropped[0], each.added[0])
   } else {
-    each.dropped.size + each.added.size > 0
+    // To change only punctuation, or where words are divided, isn't to reword.
+    each.dropped.flat_map(word => copy word) != each.added.flat_map(word => copy word)
   })
 
   all

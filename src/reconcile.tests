@@ -349,3 +349,8 @@ test "like words side by side can still be respelled, or all replaced by one, a 
   expect outcome("hn kgr kom", [(0, 1, "hon konungr"), (1, 2, "konungr fór")])
     == ("hon konungr fór", [])
 }
+
+test "a word can be split a row at a time, even beside one of its halves" {
+  expect outcome("þvíat, at, þvíat", [(0, 1, "því at, at"), (1, 2, "at, því at")])
+    == ("því at, at, því at", [])
+}
