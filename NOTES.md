@@ -20,7 +20,8 @@
     in order.
 11. An edit that's made reads in a fresh sheet just as I typed it.
 12. The order in which I name the sheets makes no difference to the texts.
-13. A word that a row leaves as it was keeps its tags, markers and references.
+13. A word that a row leaves as it was keeps its tags, markers and references, within the limit that
+    README.md gives.
 14. Neither an apply nor an undo reverses a change that I made to a text's permissions.
 
 ## Other rules
@@ -58,10 +59,10 @@ With `--tei`, the rules under TEI, here and in README.md, replace the others whe
   between that it doesn't make too.
 - Two rows also contradict each other if they write the same word or punctuation side by side, where
   one of them shows both places, since that may be one addition. To get both, put them in one row.
-- A row can be read in two ways where it moves a word, rewords words side by side, or drops, adds or
-  replaces a word beside one like any that it drops or adds. Another row's edit there, or at its edge,
-  contradicts it, unless some row makes both. Two replacements of a word by a word only contradict each
-  other there if they have the same old word or the same new word, but not both.
+- A row can be read in two ways where it moves a word, where it rewords words side by side, or where
+  a word that it drops, adds or replaces stands beside its like. Another row's edit there, or at its
+  edge, contradicts it, unless some row makes both. Two replacements of a word by a word only contradict
+  each other there if they have the same old word or the same new word, but not both.
 - It isn't rewording to split or join words, or to replace a word by one that's spelled much like it.
   That means that they share at least half of the longer one, at their starts and ends.
 - Markers can't be added or removed from a sheet. Those in a deleted word stay. A row that types one

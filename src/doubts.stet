@@ -51,21 +51,28 @@ fn rewordings(text: [Char], changes: [Edit]) -> List<Rewording> {
   all
 }
 
-// Returns the stretches where a row doesn't show which new word is which old one. Each has some of
-// its rewordings, and the words beside them that are like any that it drops or adds.
+// Returns the stretches where a row doesn't show which new word is which old one. Each has a run of
+// its rewordings, and the words beside them that are like any that they drop or add.
 fn unclear_stretches(text: [Char], request: Request) -> List<Span> {
   all = rewordings(text, request.changes)
-  changed = all.flat_map(each => each.dropped + each.added)
   offset = request.excerpt.start
   shown = text[offset..request.excerpt.end]
-  var found = List<Span>(), first = 0
-  while first < all.size {
-    lead = all[first]
-    own = Span { start: lead.change.span.start - offset, end: lead.change.span.end - offset }
-    around = words.spread(shown, own, over: changed)
-    end = all.partition_point(each => each.change.span.start <= offset + around.end)
-    run = all[first..end]
-    first = end
+  spans = all.map(each => Span {
+    start: each.change.span.start - offset,
+    end: each.change.span.end - offset,
+  })
+
+  var found = List<Span>(), next = 0
+  while next < all.size {
+    (first, lead) = (next, all[next])
+    var around = spans[first], changed = List<[Char]>()
+    while next < all.size and spans[next].start <= around.end {
+      changed.extend(all[next].dropped + all[next].added)
+      around = words.spread(shown, around.hull(spans[next]), over: changed)
+      next += 1
+    }
+
+    run = all[first..next]
 
     // One edit is plain if it leaves no such word. So is the same one made to each of them.
     start = offset + around.start

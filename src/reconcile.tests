@@ -354,3 +354,8 @@ test "a word can be split a row at a time, even beside one of its halves" {
   expect outcome("þvíat, at, þvíat", [(0, 1, "því at, at"), (1, 2, "at, því at")])
     == ("því at, at, því at", [])
 }
+
+test "a word isn't in doubt because its like is dropped somewhere else" {
+  rows: List<Row> = [(0, 3, "konungr inn kom heim"), (0, 0, "gramr")]
+  expect outcome("konungr kom konungr heim", rows) == ("gramr inn kom heim", [])
+}
