@@ -230,7 +230,7 @@ type Job = commit | undo | recover
 
 // Does a job as a command would, and calls `meddle` before one of its file operations. The test is
 // run for each of those, on a local disk and on one that's like NFS.
-fn interrupt<T>(job: Job, meddle: concurrent fn() -> T fails io.Error) -> T? {
+fn meddle_during<T>(job: Job, meddle: concurrent fn() -> T fails io.Error) -> T? {
   Disk.supports_swaps = each(true, false)
   Disk.supports_new_renames = Disk.supports_swaps
   if job is :undo { _ = commit(texts(), changes) }
@@ -266,7 +266,7 @@ fn open_first() -> io.File? {
 fn write_and_close(take writer: io.File) { writer.add(" and theirs") }
 
 test "a program that opens a file at any moment, and writes to it later, loses nothing" {
-  some(some(writer)) = interrupt(each(Job.all), open_first) else return
+  some(some(writer)) = meddle_during(each(Job.all), open_first) else return
   write_and_close(writer)
   if recover(texts()) is :rolled_back([stranded]) {
     expect state() == "new a and theirs, old b"
@@ -277,7 +277,7 @@ test "a program that opens a file at any moment, and writes to it later, loses n
 }
 
 test "a file that's saved at any moment keeps what was saved" {
-  if interrupt(each(Job.all), () => io.save("texts/a", "their a")) is none { return }
+  if meddle_during(each(Job.all), () => io.save("texts/a", "their a")) is none { return }
   _ = recover(texts())
   expect io.read_text("texts/a") == "their a"
 }
@@ -285,7 +285,7 @@ test "a file that's saved at any moment keeps what was saved" {
 test "permissions that are changed at any moment stay so, and the commit is all or nothing" {
   set_time_limit(120s)
   how: Adjustment = each(:flip(0o2004), :give_away)
-  some(some(wanted)) = interrupt(each(Job.all), () => adjust("texts/a", how)) else return
+  some(some(wanted)) = meddle_during(each(Job.all), () => adjust("texts/a", how)) else return
   expect recover(texts()) == :not_needed
   expect access("texts/a") == wanted
   expect state() is "old a, old b" | "new a, new b"
@@ -324,7 +324,7 @@ fn open_to_others(folder: Path) -> List<Text> {
 test "others can't read a text from a private folder at any moment" {
   file_details.chmod("texts/sub", 0o700)
   io.make_folders("texts/.concord")  // as gathering does
-  meanwhile = interrupt(each(Job.all), () => open_to_others("texts")) else []
+  meanwhile = meddle_during(each(Job.all), () => open_to_others("texts")) else []
   seen = meanwhile + open_to_others("texts")
   expect not seen.has("old b") and not seen.has("new b")
 }

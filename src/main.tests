@@ -9,9 +9,13 @@ import ./model { Saga }
 const egla = "<lb n='1'/>Haraldr kon<lb n='2'/>ungr ok Eiríkr\n<lb n='3'/>konungr fóru heim.\n"
 const njala = "Þá mælti Konungr: far vel.\r\n"
 
-fn with_sagas(scene: fn()) {
-  files: List<(Str, [u8])> = [("sagas/egla", egla), ("sagas/more/njala", njala)]
+// Runs a scene on a machine that has just these files, each a path and its contents.
+fn with_files(files: [(Str, [u8])], scene: fn()) {
   scenarios.run(main, autostart: false, files: files, scene)
+}
+
+fn with_sagas(scene: fn()) {
+  with_files([("sagas/egla", egla), ("sagas/more/njala", njala)], scene)
 }
 
 fn contents(path: Str) -> Text { read_file(path) else panic("{path} is missing") }
@@ -215,8 +219,7 @@ test "a row that was copied counts as two" with scenarios {
 
 test "the second of two like words is deleted, unless the first has a row to itself"
     with scenarios {
-  with_sagas(() => {
-    write_file("c/a", "ok <lb/>ok fór")
+  with_files([("c/a", "ok <lb/>ok fór")], () => {
     (context, typed, wanted) = each((5, "ok fór", "ok <lb/>fór"), (0, "▸◂", " <lb/>ok fór"))
     expect run_command("gather c ok -c {context} -o sheet").exit_code == 0
     retype_row("sheet", 1, typed)
@@ -326,8 +329,7 @@ fn raised(clause: Str) -> Text { clause.replace("þrjár", "tólf") }
 
 // Gives a sheet that raises the fine for killing, whose row reads just as the one for theft does.
 fn with_raised_fine(scene: fn()) {
-  with_sagas(() => {
-    write_file("laws/log", killing + heirs + theft)
+  with_files([("laws/log", killing + heirs + theft)], () => {
     expect run_command("gather laws konungi -o sheet").exit_code == 0
     replace_in_row("sheet", 1, "þrjár", "tólf")
     scene()
@@ -363,8 +365,7 @@ test "a second apply doesn't repeat an edit in a clause that reads alike" with s
 }
 
 test "a row isn't taken as made because another clause reads as it should" with scenarios {
-  with_sagas(() => {
-    write_file("laws/log", killing + heirs + raised(theft))
+  with_files([("laws/log", killing + heirs + raised(theft))], () => {
     expect run_command("gather laws konungi -o sheet").exit_code == 0
     replace_in_row("sheet", 1, "þrjár", "tólf")
     write_file("laws/log", raised(theft) + heirs + killing)
@@ -395,10 +396,13 @@ test "a row of a conflicts sheet doesn't land in a clause that reads alike" with
 }
 
 test "a row with no context is known by the seven words around it" with scenarios {
-  with_sagas(() => {
-    write_file("c/a", "Þá kom Haraldr konungr til Noregs.\nSíðan fór jarl heim.\n")
-    write_file("c/b", "Þar sat Óláfr konungr um vetrinn með hirð sína.\n")
-    write_file("c/d", "Nú ríðr Sveinn konungr heim til Danmerkr ok sezt þar.\n")
+  files: List<(Str, [u8])> = [
+    ("c/a", "Þá kom Haraldr konungr til Noregs.\nSíðan fór jarl heim.\n"),
+    ("c/b", "Þar sat Óláfr konungr um vetrinn með hirð sína.\n"),
+    ("c/d", "Nú ríðr Sveinn konungr heim til Danmerkr ok sezt þar.\n"),
+  ]
+
+  with_files(files, () => {
     expect run_command("gather c konungr -c 0 -o sheet").exit_code == 0
     replace_all("sheet", "konungr", "gramr")
 
@@ -579,7 +583,7 @@ test "an editor that saves at any moment of an undo loses nothing, and is report
 }
 
 // Leaves things as a crash just before the last step of this commit does.
-fn interrupt(corpus: Str, commit: Int) {
+fn mark_unfinished(corpus: Str, commit: Int) {
   for name in ["0", "1", "2", "3", "manifest"] {
     saved = scenarios.read_file_bytes("{corpus}/.concord/commit-{commit}/{name}") else continue
     write_file("{corpus}/.concord/pending/{name}", saved)
@@ -588,7 +592,7 @@ fn interrupt(corpus: Str, commit: Int) {
 
 fn apply_and_crash() {
   expect run_command("apply sagas sheet").exit_code == 0
-  interrupt("sagas", commit: 1)
+  mark_unfinished("sagas", commit: 1)
 }
 
 test "recover says which text it couldn't restore" with scenarios {
@@ -654,7 +658,7 @@ fn nested_texts() -> List<Text> { nested.map(folder => contents("{folder}/text")
 
 test "no command builds on an interrupted commit, whichever folder is named" with scenarios {
   set_time_limit(120s)
-  with_sagas(() => {
+  with_files([], () => {
     for folder in nested { write_file("{folder}/text", "jarl") }
     corpus = nested[each(0..4)]
     crashed = nested[each(0..4)]
@@ -670,7 +674,7 @@ test "no command builds on an interrupted commit, whichever folder is named" wit
     expect run_command("gather {crashed} '*' -o sheet").exit_code == 0
     replace_all("sheet", "arl", "arlinn")
     expect run_command("apply {crashed} sheet").exit_code == 0
-    interrupt(crashed, commit: if crashed == corpus { 2 } else { 1 })
+    mark_unfinished(crashed, commit: if crashed == corpus { 2 } else { 1 })
     broken = nested_texts()
 
     commands: List<Text> = [
@@ -761,8 +765,7 @@ test "apply matches a model of the spec" (model: ModelRows) with scenarios {
     if is_contradicted(model, word) { contradicted += 1 }
   }
 
-  with_sagas(() => {
-    write_file("sagas/model", before)
+  with_files([("sagas/model", before)], () => {
     expect run_command("gather sagas konung -c 1 -o sheet").exit_code == 0
     for row in 0..model.size {
       var typed = List<Text>()
@@ -803,7 +806,7 @@ test "two rounds of editing match the model, while others change the texts" (
   texts: Sagas,
   choice: u8,
 ) with scenarios {
-  with_sagas(() => {
+  with_files([], () => {
     gather_and_edit(texts)
     returned = texts.sum(saga => saga.returned_rows().size)
     expect run_command("apply sagas sheet --conflicts again").exit_code == min(returned, 1)
@@ -827,8 +830,7 @@ test "two rounds of editing match the model, while others change the texts" (
 }
 
 test "a sheet's numbers are those that earlier releases gave it" with scenarios {
-  files: List<(Str, [u8])> = [("sagas/a", "Haraldr kon<lb/>ungr\n")]
-  scenarios.run(main, autostart: false, files: files, () => {
+  with_files([("sagas/a", "Haraldr kon<lb/>ungr\n")], () => {
     expect run_command("gather sagas konungr -o sheet").exit_code == 0
 
     // The first number is a hash of the sheet's record, so that has the same bytes too.
@@ -855,8 +857,7 @@ const transcription = """
   """
 
 fn with_transcription(text: Str, scene: fn()) {
-  files: List<(Str, [u8])> = [("c/a.xml", text), ("c/about.txt", "konungr þing & <þing\n")]
-  scenarios.run(main, autostart: false, files: files, scene)
+  with_files([("c/a.xml", text), ("c/about.txt", "konungr þing & <þing\n")], scene)
 }
 
 fn gathered(count: Str, sheet_name: Str = "s") -> CommandResult {
@@ -1012,7 +1013,7 @@ fn modernized(text: Str) -> Text { respelled(text).replace(" ok ", " og ") }
 
 // Gives "first", which respells konungr, and "second", which respells ok.
 fn with_two_sheets(scene: fn()) {
-  with_sagas(() => {
+  with_files([], () => {
     for (name, text) in four_sagas { write_file(name, text) }
     expect run_command("gather c konungr -o first").exit_code == 0
     expect run_command("gather c ok -c 3 -o second").exit_code == 0
@@ -1142,8 +1143,7 @@ test "apply needs a sheet" with scenarios {
 }
 
 test "the order of the sheets doesn't decide which of two like words goes" with scenarios {
-  with_sagas(() => {
-    write_file("c/a", "þá ok <lb/>ok fór")
+  with_files([("c/a", "þá ok <lb/>ok fór")], () => {
     expect run_command("gather c þá -c 1 -o s").exit_code == 0
     expect run_command("gather c fór -c 3 -o t").exit_code == 0
     retype_row("s", 1, "þá")
@@ -1163,7 +1163,7 @@ test "rows that are dealt out among sheets match the model, in any order" (
   texts: Sagas,
   deal: [u8; 5],
 ) with scenarios {
-  with_sagas(() => {
+  with_files([], () => {
     gather_and_edit(texts)
     for hand in 0..3 {
       write_file("s{hand}", contents("sheet"))
@@ -1201,8 +1201,7 @@ test "whatever fails, an apply of several sheets is all or nothing" with scenari
 
 // Gathers konungr from one text into "sheet".
 fn with_king(text: Str, scene: fn()) {
-  with_sagas(() => {
-    write_file("c/a", text)
+  with_files([("c/a", text)], () => {
     expect run_command("gather c konungr -o sheet").exit_code == 0
     scene()
   })
