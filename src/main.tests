@@ -4,29 +4,13 @@ import server/scenarios {
   CommandResult, check_all_or_nothing, check_concurrent, read_file, remove_file, run_command,
   write_file,
 }
+import ./scenes/helpers {
+  contents, edit_row, replace_all, replace_in_row, respelled, retype_row, rows, with_files,
+}
+import ./scenes/two_sagas {
+  egla, njala, sagas, show_state, with_edited_sheet, with_sagas, with_sheet,
+}
 import ./model { Saga }
-
-const egla = "<lb n='1'/>Haraldr kon<lb n='2'/>ungr ok Eiríkr\n<lb n='3'/>konungr fóru heim.\n"
-const njala = "Þá mælti Konungr: far vel.\r\n"
-
-// Runs a scene on a machine that has just these files, each a path and its contents.
-fn with_files(files: [(Str, [u8])], scene: fn()) {
-  scenarios.run(main, autostart: false, files: files, scene)
-}
-
-fn with_sagas(scene: fn()) {
-  with_files([("sagas/egla", egla), ("sagas/more/njala", njala)], scene)
-}
-
-fn contents(path: Str) -> Text { read_file(path) else panic("{path} is missing") }
-
-// Returns the label and the excerpt of each of a sheet's rows.
-fn rows(path: Str) -> List<Text> {
-  contents(path).lines().filter_map(line => {
-    [_, label, excerpt, _] = line.split_text("│").list() else return none
-    "{label.trim()} {excerpt.trim()}"
-  })
-}
 
 test "gather makes a row for each occurrence" with scenarios {
   with_sagas(() => {
@@ -103,39 +87,6 @@ test "gather's other endings" with scenarios {
     expect read_file("sheet") is none
   })
 }
-
-// Gathers three rows into "sheet". The first two overlap.
-fn with_sheet(scene: fn()) {
-  with_sagas(() => {
-    expect run_command("gather sagas konungr -c 3 -o sheet").exit_code == 0
-    scene()
-  })
-}
-
-fn replace_all(path: Str, from: Str, to: Str) { write_file(path, contents(path).replace(from, to)) }
-
-fn edit_row(path: Str, number: Int, change: fn(Str) -> Text) {
-  lines = contents(path).lines().map(line => {
-    if line.ends_with("│ {number}") { change(line) } else { copy line }
-  })
-
-  write_file(path, lines.join("\n"))
-}
-
-fn replace_in_row(path: Str, number: Int, from: Str, to: Str) {
-  edit_row(path, number, line => line.replace(from, to))
-}
-
-// Gives a row a new excerpt, or deletes it if that's none.
-fn retype_row(path: Str, number: Int, excerpt: Text?) {
-  edit_row(path, number, line => {
-    if excerpt is some(typed) { "{line.cut_text("│").0}││{typed}│ {number}" } else { "" }
-  })
-}
-
-fn sagas() -> (Text, Text) { (contents("sagas/egla"), contents("sagas/more/njala")) }
-
-fn respelled(text: Str) -> Text { text.replace("ungr", "ungur") }
 
 test "a spelling is changed in every text, once in each place" with scenarios {
   with_sheet(() => {
@@ -438,14 +389,6 @@ test "the rows of a missing text wait in the conflicts until it's back" with sce
   })
 }
 
-// Gives a sheet that respells the word in both texts.
-fn with_edited_sheet(scene: fn()) {
-  with_sheet(() => {
-    replace_all("sheet", "ungr", "ungur")
-    scene()
-  })
-}
-
 test "the rows of a text that can't be read come back, and the others are applied" with scenarios {
   with_edited_sheet(() => {
     is_denied = each(true, false)
@@ -495,9 +438,6 @@ test "an undo is refused whole if an old version has been damaged" with scenario
     }
   })
 }
-
-// This shows the state of both texts, after recovering as every command does.
-const show_state = "apply sagas sheet --dry-run"
 
 // Tries a local disk, and one that's like NFS.
 fn on_each_disk() {
