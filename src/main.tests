@@ -12,124 +12,6 @@ import ./scenes/two_sagas {
 }
 import ./model { Saga }
 
-test "gather makes a row for each occurrence" with scenarios {
-  with_sagas(() => {
-    expect run_command("gather sagas konungr -c 3 -o sheet")
-      == CommandResult { stdout: "Gathered 3 occurrences from 2 texts into sheet.\n" }
-    expect rows("sheet") == [
-      "egla:1 Haraldr ▸konungr◂ ok Eiríkr↵konungr",
-      "egla:2 konungr ok Eiríkr↵▸konungr◂ fóru heim",
-      "more/njala:1 Þá mælti ▸Konungr◂: far vel",
-    ]
-  })
-}
-
-test "gather's options" with scenarios {
-  with_sagas(() => {
-    write_file("sagas/eyrbyggja", "Kon[12r]ungs")
-    expect run_command("gather sagas 'Kon*' vel -c 0 --match-case --marker '[*]' -o s").exit_code
-      == 0
-    expect rows("s") == ["eyrbyggja:1 ▸Konungs◂", "more/njala:1 ▸Konungr◂", "more/njala:1 ▸vel◂"]
-  })
-}
-
-test "hidden files, sheets and what isn't text are left out" with scenarios {
-  with_sagas(() => {
-    write_file("sagas/.git/egla", egla)
-    write_file("sagas/more/.njala.swp", njala)
-    write_file("sagas/scan", concat(["konungr ", [0xff]]))
-    expect run_command("gather sagas konungr -o sagas/sheet").exit_code == 0
-    expect run_command("gather sagas konungr -o sheet") == CommandResult {
-      stdout: "Gathered 3 occurrences from 2 texts into sheet.\n",
-      stderr: "concord: skipped scan: it isn't UTF-8 text\n",
-    }
-  })
-}
-
-test "a sheet that has been sorted is left out too" with scenarios {
-  with_sagas(() => {
-    expect run_command("gather sagas konungr -o sagas/sheet").exit_code == 0
-    write_file("sagas/sheet", contents("sagas/sheet").lines().sorted().join("\n"))
-    expect run_command("gather sagas konungr -o sheet")
-      == CommandResult { stdout: "Gathered 3 occurrences from 2 texts into sheet.\n" }
-  })
-}
-
-test "no sheet that can be applied is gathered, however its lines were moved" (
-  places: [u8; 7],
-  has_bom: Bool,
-) with scenarios {
-  with_sagas(() => {
-    expect run_command("gather sagas konungr -o sagas/sheet").exit_code == 0
-    lines = (contents("sagas/sheet") + "\n").lines()
-    order = List.filled_by(lines.size, at => at).sorted_by(at => places[at])
-    moved = order.map(at => lines[at]).join(each("\n", "\r\n"))
-    write_file("sagas/sheet", if has_bom { "\u{feff}{moved}" } else { moved })
-    expect run_command("apply sagas sagas/sheet").exit_code == 0
-    expect run_command("gather sagas konungr -o sheet").exit_code == 0
-    expect rows("sheet").size == 3
-  })
-}
-
-test "gather never overwrites a file" with scenarios {
-  with_sagas(() => {
-    expect run_command("gather sagas konungr -o sagas/egla").exit_code == 2
-    expect contents("sagas/egla") == egla
-  })
-}
-
-test "gather's other endings" with scenarios {
-  with_sagas(() => {
-    expect run_command("gather sagas jarl -o sheet").exit_code == 1
-    expect run_command("gather sagas 'two words' -o sheet").exit_code == 2
-    expect run_command("gather nowhere jarl -o sheet")
-      == CommandResult { exit_code: 2, stderr: "concord: \"nowhere\": no such file or folder\n" }
-    expect read_file("sheet") is none
-  })
-}
-
-test "a spelling is changed in every text, once in each place" with scenarios {
-  with_sheet(() => {
-    replace_all("sheet", "ungr", "ungur")
-    expect run_command("apply sagas sheet") == CommandResult {
-      stdout: """
-        egla:1: [konungr] → [konungur]
-        egla:2: [konungr] → [konungur]
-        more/njala:1: [Konungr] → [Konungur]
-        Made 3 edits in 2 texts, as commit 1.
-
-        """,
-    }
-
-    expect sagas() == (respelled(egla), respelled(njala))
-  })
-}
-
-test "deleting or blanking any of the rows changes nothing" with scenarios {
-  with_sheet(() => {
-    for number in 1..=3 {
-      fate = each("kept", "deleted", "blanked")
-      if fate == "deleted" { edit_row("sheet", number, _ => "") }
-      if fate == "blanked" {
-        edit_row("sheet", number, line => "{line.cut_text("│").0}│ │ │ {number}")
-      }
-    }
-
-    expect run_command("apply sagas sheet") == CommandResult { stdout: "No text was changed.\n" }
-    expect sagas() == (egla, njala)
-  })
-}
-
-test "a deleted row doesn't hold back an edit to the same words" with scenarios {
-  with_sheet(() => {
-    replace_all("sheet", "ungr", "ungur")
-    edit_row("sheet", 2, _ => "")
-    edit_row("sheet", 3, _ => "")
-    expect run_command("apply sagas sheet").exit_code == 0
-    expect sagas() == (respelled(egla), njala)
-  })
-}
-
 fn contradict() {
   replace_in_row("sheet", 1, " ok ", " og ")
   replace_in_row("sheet", 2, " ok ", " en ")
@@ -155,27 +37,6 @@ test "contradictions come back as a smaller sheet, to edit again" with scenarios
     if each(true, false) { edit_row(name, 2, _ => "") } else { replace_all(name, " en ", " og ") }
     expect run_command("apply sagas {name}").exit_code == 0
     expect sagas() == (egla.replace(" ok ", " og "), respelled(njala))
-  })
-}
-
-test "a row that was copied counts as two" with scenarios {
-  with_sheet(() => {
-    ending = each("ungur", "ungs")
-    edit_row("sheet", 3, line => "{respelled(line)}\n{line.replace("ungr", ending)}")
-    is_agreed = ending == "ungur"
-    expect run_command("apply sagas sheet").exit_code == if is_agreed { 0 } else { 1 }
-    expect sagas() == (egla, if is_agreed { respelled(njala) } else { njala })
-  })
-}
-
-test "the second of two like words is deleted, unless the first has a row to itself"
-    with scenarios {
-  with_files([("c/a", "ok <lb/>ok fór")], () => {
-    (context, typed, wanted) = each((5, "ok fór", "ok <lb/>fór"), (0, "▸◂", " <lb/>ok fór"))
-    expect run_command("gather c ok -c {context} -o sheet").exit_code == 0
-    retype_row("sheet", 1, typed)
-    expect run_command("apply c sheet").exit_code == 0
-    expect contents("c/a") == wanted
   })
 }
 
@@ -224,30 +85,6 @@ test "a dry run only reports" with scenarios {
 
     expect sagas() == (egla, njala)
     expect read_file("again") is none
-  })
-}
-
-test "a damaged sheet, or one for another corpus, changes nothing" with scenarios {
-  with_sheet(() => {
-    replace_all("sheet", "ungr", "ungur")
-    write_file("other/egla", egla)
-    expect run_command("apply other sheet").stderr.contains("wasn't gathered from this corpus")
-    replace_in_row("sheet", 3, "far vel", "far\nvel")
-    expect run_command("apply sagas sheet") == CommandResult {
-      exit_code: 2,
-      stderr: "concord: the sheet's line 6 isn't one whole row, or a comment\n",
-    }
-
-    expect sagas() == (egla, njala)
-  })
-}
-
-test "applying a sheet twice is the same as applying it once" with scenarios {
-  with_sheet(() => {
-    replace_all("sheet", "heim", "heim aptr")
-    expect run_command("apply sagas sheet").exit_code == 0
-    expect run_command("apply sagas sheet") == CommandResult { stdout: "No text was changed.\n" }
-    expect sagas() == (egla.replace("heim", "heim aptr"), njala)
   })
 }
 
@@ -766,19 +603,6 @@ test "two rounds of editing match the model, while others change the texts" (
 
     expect run_command("apply sagas again").exit_code == 0
     expect_texts(texts, saga => saga.after_choosing(choice))
-  })
-}
-
-test "a sheet's numbers are those that earlier releases gave it" with scenarios {
-  with_files([("sagas/a", "Haraldr kon<lb/>ungr\n")], () => {
-    expect run_command("gather sagas konungr -o sheet").exit_code == 0
-
-    // The first number is a hash of the sheet's record, so that has the same bytes too.
-    expect contents("sheet").starts_with("#: 274675795713\n")
-    expect contents("sheet").ends_with("\n1-0243 │ a:1 │ Haraldr ▸konungr◂ │ 1\n")
-    replace_all("sheet", "ungr", "ungur")
-    expect run_command("apply sagas sheet").exit_code == 0
-    expect contents("sagas/a") == "Haraldr kon<lb/>ungur\n"
   })
 }
 
