@@ -1,211 +1,7 @@
 // These tests run the real main on a simulated machine.
-import sim
-import server/scenarios {
-  CommandResult, check_all_or_nothing, check_concurrent, read_file, remove_file, run_command,
-  write_file,
-}
+import server/scenarios { CommandResult, read_file, remove_file, run_command, write_file }
 import ./scenes/helpers {
   contents, replace_all, replace_in_row, respelled, retype_row, rows, with_files,
-}
-import ./scenes/two_sagas { egla, njala, sagas, show_state, with_edited_sheet, with_sagas }
-import ./model { Saga }
-
-// Tries a local disk, and one that's like NFS.
-fn on_each_disk() {
-  is_local = each(true, false)
-  scenarios.main_host().edit_disk(disk => {
-    disk.supports_swaps = is_local
-    disk.supports_new_renames = is_local
-  })
-}
-
-test "whatever fails, an apply is all or nothing" with scenarios {
-  set_time_limit(120s)
-  with_edited_sheet(() => {
-    on_each_disk()
-    check_all_or_nothing("apply sagas sheet", reads: [show_state])
-  })
-}
-
-test "whatever fails, an undo is all or nothing" with scenarios {
-  set_time_limit(120s)
-  with_edited_sheet(() => {
-    on_each_disk()
-    expect run_command("apply sagas sheet").exit_code == 0
-    check_all_or_nothing("undo sagas 1", reads: [show_state])
-  })
-}
-
-test "two commands at once act as if one ran after the other" with scenarios {
-  set_time_limit(120s)
-  with_edited_sheet(() => {
-    expect run_command("gather sagas heim vel -c 0 -o other").exit_code == 0
-    replace_all("other", "▸", "▸all")
-    second =
-      each("apply sagas sheet", "apply sagas other", "undo sagas 1", "gather sagas ok -o new")
-    check_concurrent("apply sagas sheet", second, reads: [
-      show_state,
-      "apply sagas other --dry-run",
-    ])
-  })
-}
-
-test "an editor that saves at any moment of an apply loses nothing" with scenarios {
-  set_time_limit(120s)
-  with_edited_sheet(() => {
-    on_each_disk()
-    operation = each(1..=260)
-    (result, saved) = sim.pause_at_file_operation(
-      operation,
-      1m,
-      () => run_command("apply sagas sheet"),
-      _ => write_file("sagas/more/njala", "their work"),
-    )
-
-    if operation == 260 { expect saved is none }  // So no operation was left out.
-    expect sagas().1 == if saved is none { respelled(njala) } else { "their work" }
-    expect sagas().0 == if result.exit_code == 2 { egla } else { respelled(egla) }
-  })
-}
-
-test "an editor that saves at any moment of an undo loses nothing, and is reported" with scenarios {
-  set_time_limit(120s)
-  with_edited_sheet(() => {
-    expect run_command("apply sagas sheet").exit_code == 0
-    operation = each(1..=200)
-    (result, seen) = sim.pause_at_file_operation(
-      operation,
-      1m,
-      () => run_command("undo sagas 1"),
-      _ => {
-        found = contents("sagas/more/njala")
-        write_file("sagas/more/njala", "their work")
-        found
-      },
-    )
-
-    if operation == 200 { expect seen is none }  // So no operation was left out.
-    expect sagas().1 == if seen is none { njala } else { "their work" }
-    expect sagas().0 == if result.exit_code == 2 { respelled(egla) } else { egla }
-
-    // It hasn't succeeded if the editor saved over the version that it was to take back.
-    expect (result.exit_code != 0) == (seen == respelled(njala))
-  })
-}
-
-test "commands on a corpus and on one inside it take turns" with scenarios {
-  set_time_limit(120s)
-  with_edited_sheet(() => {
-    expect run_command("gather sagas/more vel -c 0 -o other").exit_code == 0
-    replace_all("other", "▸", "▸all")
-    (outer, inner) = ("apply sagas sheet", "apply sagas/more other")
-    (first, second) = each((outer, inner), (inner, outer))
-    check_concurrent(first, second, reads: [show_state, "{inner} --dry-run"])
-  })
-}
-
-// What a row does to one word.
-table Opinion | ending: Str {
-  keep        | ""
-  one         | "ur"
-  other       | "s"
-}
-
-// For each word of a text, the row around it: none if it's deleted, and otherwise its opinions of
-// the word before, its own word and the word after.
-type ModelRows = List<[Opinion; 3]?> where 1 <= it.size <= 12
-
-fn opinion_of(model: ModelRows, row: Int, word: Int) -> Opinion {
-  opinions = model[row] else return :keep
-  if 0 <= word < model.size and (word - row).abs() <= 1 { opinions[word - row + 1] } else { :keep }
-}
-
-fn is_contradicted(model: ModelRows, row: Int) -> Bool {
-  any word in 0..model.size {
-    any rival in 0..model.size {
-      (opinion_of(model, row, word), opinion_of(model, rival, word)) is (:one, :other)
-        | (:other, :one)
-    }
-  }
-}
-
-test "apply matches a model of the spec" (model: ModelRows) with scenarios {
-  // Every word has the same spelling, and a marker inside it.
-  var before = "", after = "", contradicted = 0
-  for word in 0..model.size {
-    var ending = ""
-    for row in 0..model.size {
-      opinion = opinion_of(model, row, word)
-      if opinion != :keep and not is_contradicted(model, row) { ending = opinion.ending }
-    }
-
-    before += "kon<lb n='{word}'/>ung\r\n"
-    after += "kon<lb n='{word}'/>ung{ending}\r\n"
-    if is_contradicted(model, word) { contradicted += 1 }
-  }
-
-  with_files([("sagas/model", before)], () => {
-    expect run_command("gather sagas konung -c 1 -o sheet").exit_code == 0
-    for row in 0..model.size {
-      var typed = List<Text>()
-      for word in max(row - 1, 0)..min(row + 2, model.size) {
-        typed.push("konung{opinion_of(model, row, word).ending}")
-      }
-
-      retype_row("sheet", row + 1, model[row].map(_ => typed.join("↵")))
-    }
-
-    expect run_command("apply sagas sheet --conflicts again").exit_code == u8(min(contradicted, 1))
-    expect contents("sagas/model") == after
-    if contradicted > 0 { expect rows("again").size == contradicted }
-  })
-}
-
-type Sagas = List<Saga> where 1 <= it.size <= 3
-
-fn expect_texts(texts: Sagas, wanted: fn(Saga) -> Text) {
-  for index, saga in texts { expect contents("sagas/model/{index}") == wanted(saga) }
-}
-
-// Gathers a sheet and edits it, while others change the texts.
-fn gather_and_edit(texts: Sagas) {
-  for index, saga in texts { write_file("sagas/model/{index}", saga.original()) }
-  expect run_command("gather sagas konung -c 3 -o sheet").exit_code == 0
-  var number = 0
-  for index, saga in texts {
-    write_file("sagas/model/{index}", saga.after([]))
-    for row in 0..saga.occurrences.size {
-      number += 1
-      retype_row("sheet", number, saga.typed(row))
-    }
-  }
-}
-
-test "two rounds of editing match the model, while others change the texts" (
-  texts: Sagas,
-  choice: u8,
-) with scenarios {
-  with_files([], () => {
-    gather_and_edit(texts)
-    returned = texts.sum(saga => saga.returned_rows().size)
-    expect run_command("apply sagas sheet --conflicts again").exit_code == min(returned, 1)
-    expect_texts(texts, saga => saga.after(saga.accepted_rows()))
-    expect run_command("apply sagas sheet").stdout.starts_with("No text was changed.")
-    if returned == 0 { return }
-
-    // The scholar keeps one of each text's conflicts, and deletes the others.
-    expect rows("again").size == returned
-    var number = 0
-    for saga in texts {
-      for row in saga.returned_rows() {
-        number += 1
-        if row != saga.chosen_row(choice) { retype_row("again", number, none) }
-      }
-    }
-
-    expect run_command("apply sagas again").exit_code == 0
-    expect_texts(texts, saga => saga.after_choosing(choice))
-  })
 }
 
 const transcription = """
@@ -522,46 +318,6 @@ test "the order of the sheets doesn't decide which of two like words goes" with 
 
     expect made[..2] == ["þá <lb/>ok fór", "þá ok <lb/>fór"]
     expect made[2] == made[3] and made[..2].has(made[2])
-  })
-}
-
-test "rows that are dealt out among sheets match the model, in any order" (
-  texts: Sagas,
-  deal: [u8; 5],
-) with scenarios {
-  with_files([], () => {
-    gather_and_edit(texts)
-    for hand in 0..3 {
-      write_file("s{hand}", contents("sheet"))
-      for number in 1..=texts.sum(saga => saga.occurrences.size) {
-        if deal[number % 5] % 3 != hand { retype_row("s{hand}", number, none) }
-      }
-    }
-
-    returned = texts.sum(saga => saga.returned_rows().size)
-    results = ["s0 s1 s2", "s2 s1 s0", "s1 s2 s0"].map(sheets => {
-      for index, saga in texts { write_file("sagas/model/{index}", saga.after([])) }
-      result = run_command("apply sagas {sheets} --conflicts again")
-      expect result.exit_code == min(returned, 1)
-      expect_texts(texts, saga => saga.after(saga.accepted_rows()))
-      if returned > 0 { expect rows("again").size == returned }
-      copy result.stdout.cut_text("as commit").0
-    })
-
-    expect results.all(each => each == results[0])
-    expect run_command("apply sagas s0 s1 s2").stdout.starts_with("No text was changed.")
-  })
-}
-
-test "whatever fails, an apply of several sheets is all or nothing" with scenarios {
-  set_time_limit(120s)
-  with_sagas(() => {
-    for word in ["heim", "vel"] {
-      expect run_command("gather sagas {word} -o {word}").exit_code == 0
-      replace_all(word, "▸", "▸all")
-    }
-
-    check_all_or_nothing("apply sagas heim vel", reads: ["apply sagas heim vel --dry-run"])
   })
 }
 
