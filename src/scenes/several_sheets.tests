@@ -1,8 +1,7 @@
-// These tests run the real main on a simulated machine.
+// An apply of several sheets at once.
 import server/scenarios { CommandResult, remove_file, run_command, write_file }
-import ./scenes/helpers {
-  contents, replace_all, replace_in_row, respelled, retype_row, rows, with_files,
-}
+import ./helpers { contents, replace_all, replace_in_row, respelled, retype_row, rows, with_files }
+import ./two_sagas { egla, njala }
 
 const four_sagas: List<(Str, Str)> = [
   ("c/egla.txt", "Þá kom Haraldr kon<lb n=\"2\"/>ungr heim ok sat þar um vetrinn.\n"),
@@ -31,6 +30,12 @@ fn with_two_sheets(scene: fn()) {
 
 fn in_either_order(one: Str, other: Str) -> Text { each("{one} {other}", "{other} {one}") }
 
+fn expect_refusal(sheets: Str, wanted: [Str]) {
+  result = run_command("apply c {sheets}")
+  expect (result.exit_code, result.stdout) == (2, "")
+  for part in wanted { expect result.stderr.contains(part) }
+}
+
 test "several sheets make one commit, in any order" with scenarios {
   with_two_sheets(() => {
     edits = """
@@ -52,6 +57,23 @@ test "several sheets make one commit, in any order" with scenarios {
     expect_four_sagas(modernized)
     expect run_command("undo c 1") == CommandResult { stdout: "Undid commit 1.\n" }
     expect_four_sagas(text => copy text)
+  })
+}
+
+test "the order of the sheets doesn't decide which of two like words goes" with scenarios {
+  with_files([("c/a", "þá ok <lb/>ok fór")], () => {
+    expect run_command("gather c þá -c 1 -o s").exit_code == 0
+    expect run_command("gather c fór -c 3 -o t").exit_code == 0
+    retype_row("s", 1, "þá")
+    retype_row("t", 1, "þá ok fór")
+    made = ["s", "t", "s t", "t s"].map(sheets => {
+      write_file("c/a", "þá ok <lb/>ok fór")
+      expect run_command("apply c {sheets}").exit_code == 0
+      contents("c/a")
+    })
+
+    expect made[..2] == ["þá <lb/>ok fór", "þá ok <lb/>fór"]
+    expect made[2] == made[3] and made[..2].has(made[2])
   })
 }
 
@@ -102,12 +124,6 @@ test "sheets make a shared edit once, and neither wins a contradiction" with sce
   })
 }
 
-fn expect_refusal(sheets: Str, wanted: [Str]) {
-  result = run_command("apply c {sheets}")
-  expect (result.exit_code, result.stdout) == (2, "")
-  for part in wanted { expect result.stderr.contains(part) }
-}
-
 test "a sheet that would be refused alone is named, and no edit is made" with scenarios {
   with_two_sheets(() => {
     record = "c/.concord/sheets/{contents("second")[3..15]}"
@@ -146,21 +162,4 @@ test "sheets from different versions of a text are both named, with the text" wi
 
 test "apply needs a sheet" with scenarios {
   with_two_sheets(() => expect_refusal("", ["CORPUS SHEET..."]))
-}
-
-test "the order of the sheets doesn't decide which of two like words goes" with scenarios {
-  with_files([("c/a", "þá ok <lb/>ok fór")], () => {
-    expect run_command("gather c þá -c 1 -o s").exit_code == 0
-    expect run_command("gather c fór -c 3 -o t").exit_code == 0
-    retype_row("s", 1, "þá")
-    retype_row("t", 1, "þá ok fór")
-    made = ["s", "t", "s t", "t s"].map(sheets => {
-      write_file("c/a", "þá ok <lb/>ok fór")
-      expect run_command("apply c {sheets}").exit_code == 0
-      contents("c/a")
-    })
-
-    expect made[..2] == ["þá <lb/>ok fór", "þá ok <lb/>fór"]
-    expect made[2] == made[3] and made[..2].has(made[2])
-  })
 }
