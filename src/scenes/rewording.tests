@@ -58,6 +58,21 @@ test "an edit to a word isn't given to the one that another row adds beside it" 
   })
 }
 
+test "like words side by side are both replaced, if each row replaces its own" with scenarios {
+  with_files([("c/a.txt", "Hann tók við við því.\n")], () => {
+    expect run_command("gather c við -o s")
+      == CommandResult { stdout: "Gathered 2 occurrences from 1 text into s.\n" }
+    expect contents("s").starts_with("#: 224063642421\n")
+    replace_all("s", "▸við◂", "▸þá◂")
+    expect run_command("apply c s --dry-run") == CommandResult {
+      stdout: "a.txt:1: [við] → [þá]\na.txt:1: [við] → [þá]\nWould make 2 edits in 1 text.\n",
+    }
+
+    expect run_command("apply c s").exit_code == 0
+    expect contents("c/a.txt") == "Hann tók þá þá því.\n"
+  })
+}
+
 test "a word keeps its marker when a row drops one beside it and adds another" with scenarios {
   with_king("Þá kom konungr Har<lb/>aldr heim.", () => {
     retype_row("sheet", 1, "Þá kom Haraldr hárfagri heim")
