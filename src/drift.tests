@@ -1,26 +1,20 @@
 import ./reading { Notation, text_of }
-import ./samples { Gap, Phrase, Retyping, Scrap, Word, transcription }
+import ./samples {
+  Gap, Phrase, Rephrasing, Retyping, Row, Scrap, Word, proposals_for, transcription,
+}
 
 const bar = Notation.markers(["|"])
 
-// Each row has the first and last words of its excerpt, and how it should read. Returns the new
-// text, and the rows that come back. If there are several sheets, `sheets` says which each row is
-// in.
+// Returns the new text, and the rows that come back.
 fn outcome(
   gathered: Str,
   current: Str,
-  rows: [(Size, Size, Text)],
+  rows: [Row],
   notation: Notation = bar,
   sheets: [Size] = [],
 ) -> (Text, List<Text>) {
   source = Reading(gathered, notation)
-  all = words.find(source.chars)
-  var proposals = rows.map(((first, last, wanted)) => Proposal {
-    excerpt: all[first].hull(all[last]),
-    wanted: wanted.char_list().map(each => reading.shown(each)),
-  })
-
-  for row, sheet_index in sheets { proposals[row].sheet_index = sheet_index }
+  proposals = proposals_for(source.chars, rows, sheets)
   settled = settle(source, Reading(current, notation), proposals)
   returned = settled.conflicts.filter_map(each => {
     conflict = try each
@@ -67,7 +61,7 @@ test "a row whose passage has gone comes back showing a word beside it" {
 }
 
 test "rows that are applied again bring back only their conflicts" {
-  rows: List<(Size, Size, Text)> = [(0, 0, "A"), (0, 1, "a x"), (1, 1, "y")]
+  rows: List<Row> = [(0, 0, "A"), (0, 1, "a x"), (1, 1, "y")]
   expect outcome("a b", "A b", rows) == ("A b", ["contested: A x", "contested: y"])
 }
 
@@ -79,7 +73,7 @@ test "an edit that has been made isn't made again" {
 test "a row follows a passage that has been moved, and is seen to have been made there" {
   (mine, other) = ("a b c d e f g h", "p q r s t u v w x y z")
   (shown, typed) = each(((3, 3), "D"), ((3, 3), "d d"), ((2, 4), "c e"))
-  rows: List<(Size, Size, Text)> = [(shown.0, shown.1, typed)]
+  rows: List<Row> = [(shown.0, shown.1, typed)]
   made = "{other}. {outcome(mine, mine, rows).0}."
   expect outcome("{mine}. {other}.", "{other}. {mine}.", rows) == (made, [])
   expect outcome("{mine}. {other}.", made, rows) == (made, [])
@@ -93,7 +87,7 @@ test "a row that has been made stays so when a word near it changes" {
 }
 
 test "a second apply doesn't bring back a row because the next one came back" {
-  rows: List<(Size, Size, Text)> = [(3, 3, "D"), (5, 5, "F")]
+  rows: List<Row> = [(3, 3, "D"), (5, 5, "F")]
   once = outcome("a b c d e f g h i", "a b c d e f g x i", rows)
   expect once == ("a b c D e f g x i", ["source_changed: f"])
   expect outcome("a b c d e f g h i", once.0, rows) == once
@@ -101,14 +95,14 @@ test "a second apply doesn't bring back a row because the next one came back" {
 
 test "a second apply doesn't edit a passage that the first one made" {
   (gathered, once) = ("a b c d e f g. a b c x e f g.", "So a b c x e f g. a b c d e f g.")
-  rows: List<(Size, Size, Text)> = [(3, 3, "x"), (10, 10, "d")]
+  rows: List<Row> = [(3, 3, "x"), (10, 10, "d")]
   expect outcome(gathered, "So {gathered}", rows) == (once, [])
   expect outcome(gathered, once, rows).0 == once
 }
 
 test "a second apply doesn't take a copy for a passage that the first one edited" {
   gathered = "a b c d e f g h i j k l"
-  rows: List<(Size, Size, Text)> = [(3, 3, "D"), (each(4..=6), 6, "G")]
+  rows: List<Row> = [(3, 3, "D"), (each(4..=6), 6, "G")]
   once = outcome(gathered, "{gathered}. b c d e f g h i j k", rows)
   expect (once.0, once.1.size) == ("a b c D e f g h i j k l. b c d e f g h i j k", 1)
   again = outcome(gathered, once.0, rows)
@@ -116,7 +110,7 @@ test "a second apply doesn't take a copy for a passage that the first one edited
 }
 
 test "an edit in two rows isn't made twice if the words that they share have been doubled" {
-  rows: List<(Size, Size, Text)> = [(0, 6, "a b c d e F g"), (4, 10, "e F g h i j k")]
+  rows: List<Row> = [(0, 6, "a b c d e F g"), (4, 10, "e F g h i j k")]
   current = "a b c d e f g, ok e f g h i j k"
   (made, returned) = outcome("a b c d e f g h i j k", current, rows)
   expect (made, returned.size) == (current, 2)
@@ -144,7 +138,7 @@ test "applying a row again changes nothing, whatever has happened elsewhere" (
 ) {
   gathered = "{left.text()} {before.text()} {right.text()} end"
   first = left.rest.size + 1
-  rows: List<(Size, Size, Text)> = [(first, first + before.rest.size, after.text())]
+  rows: List<Row> = [(first, first + before.rest.size, after.text())]
   current = "{outcome(gathered, gathered, rows).0} {addition.text()}"
   expect outcome(gathered, current, rows).0 == current
 }
@@ -169,7 +163,7 @@ test "however a text is respaced, a row's words are added or dropped once, or it
   was_applied = each(true, false)
   current = spaced(if was_applied { wanted } else { gathered }, gaps)
 
-  rows: List<(Size, Size, Text)> = [(left.size, left.size + shown.size - 1, spaced(typed).trim())]
+  rows: List<Row> = [(left.size, left.size + shown.size - 1, spaced(typed).trim())]
   (made, returned) = outcome(spaced(gathered), current, rows)
   expect if returned.is_empty() {
     made.replace(",", "").replace("\n", " ") == spaced(wanted)
@@ -195,16 +189,10 @@ test "whatever has become of the text, any one row that comes back is accepted w
   gathered: Phrase,
   current: Phrase,
   has_spaces: Bool,
-  typed: List<(u8, u8, Phrase)>,
+  rephrasings: List<Rephrasing>,
 ) {
   source = Reading(gathered.text(), bar)
-  all = words.find(source.chars)
-  proposals = typed.map(((from, size, wanted)) => {
-    first = Int(from) % all.size
-    excerpt = all[first].hull(all[min(first + size % 4, all.size - 1)])
-    Proposal { excerpt, wanted: Reading(wanted.text(), bar).chars }
-  })
-
+  proposals = proposals_for(source.chars, rephrasings.map(each => each.row(gathered)))
   text = if has_spaces { " {current.text()} " } else { current.text() }
   settled = settle(source, Reading(text, bar), proposals)
   for returned in settled.conflicts {
@@ -381,7 +369,7 @@ test "whatever rows do to a transcription, and whatever has become of it, its ma
 }
 
 test "several sheets follow their passages together, and are then seen to have been made" {
-  rows: List<(Size, Size, Text)> = [(2, 4, "c D e"), (3, 5, "d E f")]
+  rows: List<Row> = [(2, 4, "c D e"), (3, 5, "d E f")]
   for current in ["x a b c d e f g h i", "x a b c D E f g h i"] {
     expect outcome("a b c d e f g h i", current, rows, sheets: [0, 1])
       == ("x a b c D E f g h i", [])
@@ -389,39 +377,39 @@ test "several sheets follow their passages together, and are then seen to have b
 }
 
 test "a sheet that was applied before doesn't come back for another's edits nearby" {
-  rows: List<(Size, Size, Text)> = [(2, 4, "c D e"), (3, 5, "d E f"), (11, 11, "L")]
+  rows: List<Row> = [(2, 4, "c D e"), (3, 5, "d E f"), (11, 11, "L")]
   current = "{each("", "x ")}a b c D e f g h i j k l m n o"
   expect outcome("a b c d e f g h i j k l m n o", current, rows, sheets: [0, 1, 1])
     == (current.replace("l", "L"), ["source_changed: D e f"])
 }
 
 test "a sheet that was applied before isn't repeated in a copy" {
-  rows: List<(Size, Size, Text)> = [(0, 6, "a b c D e f g"), (4, 4, "E")]
+  rows: List<Row> = [(0, 6, "a b c D e f g"), (4, 4, "E")]
   current = "a b c D {each("e", "E")} f g h i j k l m n o, a b c d e f g"
   expect outcome("a b c d e f g h i j k l m n o", current, rows, sheets: [0, 1]).0 == current
 }
 
 test "a sheet doesn't win because its rival's passage has changed, or has been edited" {
-  rows: List<(Size, Size, Text)> = [(0, 4, "a b c d x"), (4, 4, "y")]
+  rows: List<Row> = [(0, 4, "a b c d x"), (4, 4, "y")]
   current = each("A b c d e f g h", "a b c d x f g h")
   (made, returned) = outcome("a b c d e f g h", current, rows, sheets: [0, 1])
   expect made == current and returned.count(each => each.starts_with("contested")) == 2
 }
 
 test "an edit in two sheets isn't made twice if the words that they share have been doubled" {
-  rows: List<(Size, Size, Text)> = [(0, 6, "a b c d e F g"), (4, 10, "e F g h i j k")]
+  rows: List<Row> = [(0, 6, "a b c d e F g"), (4, 10, "e F g h i j k")]
   current = "a b c d e {each("f", "F")} g, ok e f g h i j k"
   expect outcome("a b c d e f g h i j k", current, rows, sheets: [0, 1]).0 == current
 }
 
 test "a row stays in its sheet when it follows its passage" {
-  rows: List<(Size, Size, Text)> = [(0, 2, "konungr ok kongr"), (2, 2, "konungr"), (1, 1, "og")]
+  rows: List<Row> = [(0, 2, "konungr ok kongr"), (2, 2, "konungr"), (1, 1, "og")]
   expect outcome("kgr ok kongr", "Þá kgr ok kongr", rows, sheets: [0, 0, 1])
     == ("Þá konungr og konungr", [])
 }
 
 test "a row doesn't come back because another sheet has dropped a doubled word at its edge" {
-  rows: List<(Size, Size, Text)> = [(0, 3, "a ok b"), (5, 5, "D")]
+  rows: List<Row> = [(0, 3, "a ok b"), (5, 5, "D")]
   expect outcome("a ok ok b c d e f g h", "a ok b c d e f g h", rows, sheets: [0, 1])
     == ("a ok b c D e f g h", [])
 }

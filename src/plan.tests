@@ -1,27 +1,11 @@
 import ./reading { Notation }
-import ./samples { Phrase }
+import ./samples { Phrase, Rephrasing, Row, proposals_for }
 
 const bar = Notation.markers(["|"])
 
-// A row has the first and last words of its excerpt, and how it should read.
-type Rows = List<(Size, Size, Text)>
-
-fn planned_sheets(text: Str, sheets: [Rows], notation: Notation) -> Plan {
+fn planned(text: Str, rows: [Row], notation: Notation = bar, sheets: [Size] = []) -> Plan {
   source = Reading(text, notation)
-  all = words.find(source.chars)
-  var proposals = List<Proposal>()
-  for sheet_index, rows in sheets {
-    for (first, last, typed) in rows {
-      wanted = typed.char_list().map(each => reading.shown(each))
-      proposals.push(Proposal { excerpt: all[first].hull(all[last]), wanted, sheet_index })
-    }
-  }
-
-  settle(source, proposals)
-}
-
-fn planned(text: Str, rows: [(Size, Size, Text)], notation: Notation = bar) -> Plan {
-  planned_sheets(text, [copy rows], notation)
+  settle(source, proposals_for(source.chars, rows, sheets))
 }
 
 fn Plan.returned(self) -> List<Text> {
@@ -57,14 +41,9 @@ test "rows that make a marker between them both come back" {
 
 test "any one row that comes back is accepted when it's tried alone" (
   text: Phrase,
-  typed: List<(u8, u8, Phrase)>,
+  rephrasings: List<Rephrasing>,
 ) {
-  rows: List<(Size, Size, Text)> = typed.map(((from, size, wanted)) => {
-    first = Int(from) % (text.rest.size + 1)
-    (first, min(first + size % 4, text.rest.size), wanted.text())
-  })
-
-  plan = planned(text.text(), rows)
+  plan = planned(text.text(), rephrasings.map(each => each.row(text)))
   for returned in plan.conflicts {
     conflict = returned else continue
     alone = Proposal { excerpt: conflict.excerpt, wanted: conflict.offered }
@@ -75,7 +54,7 @@ test "any one row that comes back is accepted when it's tried alone" (
 }
 
 // Returns the root's new contents, and the rows that come back.
-fn planned_tei(contents: Str, rows: [(Size, Size, Text)]) -> (Text, List<Text>) {
+fn planned_tei(contents: Str, rows: [Row]) -> (Text, List<Text>) {
   plan = planned("<p>{contents}</p>", rows, :tei)
   (copy plan.made.source.trim_prefix("<p>").trim_suffix("</p>"), plan.returned())
 }
@@ -94,7 +73,7 @@ test "a row that wouldn't read as it was typed comes back alone, wherever it is"
   (before, after) = (each("", "x <w>"), each("", " y"))
   first = before.count("x")
   text = "{before}a{if first > 0 { "</w>" } else { "" }}<lb/>b c-\n<lb break='no'/>d e"
-  rows: List<(Size, Size, Text)> = [
+  rows: List<Row> = [
     (first, first + 1, "ab"),
     (first + 2, first + 2, "c d"),
     (first + 3, first + 3, "E"),
@@ -128,7 +107,7 @@ test "a row comes back alone if it would leave the file ill-formed" {
 
 test "if edits only fail together, all of the text's rows come back" {
   text = "a b]c> d e"
-  rows: List<(Size, Size, Text)> = [(1, 1, "b]"), (2, 2, ""), (3, 3, "D"), (4, 4, "<")]
+  rows: List<Row> = [(1, 1, "b]"), (2, 2, ""), (3, 3, "D"), (4, 4, "<")]
   expect planned_tei(text, rows)
     == (text, ["clash: b > b]", "clash: c > ", "clash: d > D", "forbidden: e > <"])
 }
@@ -155,20 +134,22 @@ test "a row isn't made if it would join a word to one that it doesn't show" {
 }
 
 test "a sheet whose edits fail together doesn't hold back another" {
-  marking: List<Rows> = [[(0, 0, "[a"), (2, 2, "c]")], [(1, 1, "B")]]
-  marked = planned_sheets("a b c", marking, :markers(["[*]"]))
+  marking: List<Row> = [(0, 0, "[a"), (2, 2, "c]"), (1, 1, "B")]
+  marked = planned("a b c", marking, :markers(["[*]"]), sheets: [0, 0, 1])
   expect marked.made.source == "a B c"
   expect marked.returned() == ["makes_marker: a > [a", "makes_marker: c > c]"]
 
-  breaking: List<Rows> = [[(4, 4, "E")], [(1, 1, "b]"), (2, 2, "")]]
-  broken = planned_sheets("<p>a b]c> d e</p>", breaking, :tei)
+  breaking: List<Row> = [(4, 4, "E"), (1, 1, "b]"), (2, 2, "")]
+  broken = planned("<p>a b]c> d e</p>", breaking, :tei, sheets: [0, 1, 1])
   expect broken.made.source == "<p>a b]c> d E</p>"
   expect broken.returned() == ["clash: b > b]", "clash: c > "]
 }
 
 test "sheets whose edits only fail together all come back" {
-  sheets: List<Rows> = [[(0, 0, "[a")], [(2, 2, "c]")], [(3, 3, "[d"), (4, 4, "e]")]]
-  plan = planned_sheets("a b c d e", sheets[..each(2, 3)], :markers(["[*]"]))
+  rows: List<Row> = [(0, 0, "[a"), (2, 2, "c]"), (3, 3, "[d"), (4, 4, "e]")]
+  sheets: List<Size> = [0, 1, 2, 2]
+  count = each(2, 4)
+  plan = planned("a b c d e", rows[..count], :markers(["[*]"]), sheets[..count])
   expect plan.made.source == "a b c d e"
   expect plan.conflicts.all(conflict => conflict?.reason == :makes_marker)
 }

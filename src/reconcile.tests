@@ -1,30 +1,25 @@
-import ./reading { text_of }
-import ./samples { Phrase, Word }
+import ./plan
+import ./reading { Reading, stored, text_of }
+import ./samples { Phrase, Row, Word, proposals_for }
 import ./words
 
-// A row, by the first and last words of its excerpt, and how it should read.
-type Row = (Size, Size, Text)
-
-fn request(text: [Char], excerpt: Span, wanted: Str) -> Request {
-  Request { excerpt, changes: edits.between(text, excerpt, wanted.char_list()) }
+fn requests_in(source: Str, rows: [Row], sheets: [Size] = []) -> (List<Char>, List<Request>) {
+  shown = Reading(source, :markers([]))
+  proposals = proposals_for(shown.chars, rows, sheets)
+  (shown.chars, plan.requests_for(shown, proposals, proposals.map(each => each.held)))
 }
 
-// Returns the new text, and the rows that are contested. If there are several sheets, `sheets` says
-// which each row is in.
+// Returns the new text, and the rows that are contested.
 fn outcome(source: Str, rows: [Row], sheets: [Size] = []) -> (Text, List<Int>) {
-  text = source.char_list()
-  all = words.find(text)
-  var requests =
-    rows.map(((first, last, wanted)) => request(text, all[first].hull(all[last]), wanted))
-  for row, sheet_index in sheets { requests[row].sheet_index = sheet_index }
-
+  (text, requests) = requests_in(source, rows, sheets)
   verdict = reconcile(text, requests)
   var contested = List<Int>()
   for row, is_contested in verdict.is_contested {
     if is_contested { contested.push(row) }
   }
 
-  (text_of(edits.applied(text, edits.all_of(text), verdict.accepted)), contested)
+  made = edits.applied(text, edits.all_of(text), verdict.accepted)
+  (text_of(made.map(each => stored(each))), contested)
 }
 
 test "the same edit in overlapping rows is made once" {
@@ -107,15 +102,13 @@ test "a row that drops and adds words, and an edit between those, both come back
 }
 
 test "a contested row keeps all of its edits to try again" {
-  text = "a b c".char_list()
-  requests = ["A b C", "x"].map(wanted => request(text, edits.all_of(text), wanted))
+  (text, requests) = requests_in("a b c", [(0, 2, "A b C"), (0, 2, "x")])
   expect reconcile(text, requests).unmade == requests.map(each => each.changes)
 }
 
 test "a held row is never accepted, and still contradicts" {
-  text = "a".char_list()
-  held = Request { ..request(text, edits.all_of(text), "x"), is_held: true }
-  rival = request(text, edits.all_of(text), "y")
+  (text, requests) = requests_in("a", [(0, 0, "x"), (0, 0, "y")])
+  (held, rival) = (Request { ..requests[0], is_held: true }, requests[1])
   expect reconcile(text, [held]).accepted == []
   expect reconcile(text, [held, rival]).is_contested == [true, true]
 }

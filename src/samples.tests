@@ -1,6 +1,25 @@
-// Generated texts for tests. They have few words, so that words repeat and edits collide.
+// Rows and generated texts for tests.
+import ./plan { Proposal }
+import ./reading
 import ./span { Span }
+import ./words
 
+// An edited row, by the first and last words of its excerpt, and how it should read.
+pub type Row = (Size, Size, Text)
+
+// If there are several sheets, `sheets` says which each row is in.
+pub fn proposals_for(text: [Char], rows: [Row], sheets: [Size] = []) -> List<Proposal> {
+  all = words.find(text)
+  var proposals = rows.map(((first, last, typed)) => Proposal {
+    excerpt: all[first].hull(all[last]),
+    wanted: typed.char_list().map(each => reading.shown(each)),
+  })
+
+  for row, sheet_index in sheets { proposals[row].sheet_index = sheet_index }
+  proposals
+}
+
+// There are few, so that words repeat and edits collide.
 pub table Word | text: Str {
   a            | "a"
   ok           | "ok"
@@ -20,6 +39,14 @@ pub data Phrase { first: Word, rest: List<(Gap, Word)> }
 
 pub fn Phrase.text(self) -> Text {
   "{@first.text}{@rest.map(((gap, word)) => "{gap.text}{word.text}").join("")}"
+}
+
+// A row of up to four words, by the first of them and its size, that's replaced by a phrase.
+pub data Rephrasing { from: u8, size: u8, typed: Phrase }
+
+pub fn Rephrasing.row(self, text: Phrase) -> Row {
+  first = Int(@from) % (text.rest.size + 1)
+  (first, min(first + @size % 4, text.rest.size), @typed.text())
 }
 
 // The makings of a transcription, and of what's typed in its rows.
