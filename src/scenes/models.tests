@@ -1,7 +1,6 @@
 // Generated sheets, compared with plain models.
 import server/scenarios { run_command, write_file }
 import ./helpers { contents, retype_row, rows, with_files }
-import ./two_sagas { sagas }
 import ../model { Saga }
 
 // What a row does to one word.

@@ -1,7 +1,6 @@
 // An apply of several sheets at once.
 import server/scenarios { CommandResult, remove_file, run_command, write_file }
 import ./helpers { contents, replace_all, replace_in_row, respelled, retype_row, rows, with_files }
-import ./two_sagas { egla, njala }
 
 const four_sagas: List<(Str, Str)> = [
   ("c/egla.txt", "Þá kom Haraldr kon<lb n=\"2\"/>ungr heim ok sat þar um vetrinn.\n"),
