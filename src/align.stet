@@ -5,7 +5,7 @@
 // In a row that isn't enough, since replacing each word by its neighbor can be the cheapest way to
 // drop one and add another. So there the words that can be kept come first.
 import diff
-import ./words
+import ./words { is_word }
 
 pub table Step | old_tokens: Size | new_tokens: Size {
   kept         | 1                | 1
@@ -41,8 +41,6 @@ pub fn are_alike(first: [Char], second: [Char]) -> Bool {
   (head, tail) = shared_ends(first, second)
   2 * (head + tail) >= max(first.size, second.size)
 }
-
-fn is_word(token: [Char]) -> Bool { words.is_word_char(token[0]) }
 
 // Each word that's kept takes `word_bonus` off the cost.
 fn cheapest(before: [[Char]], after: [[Char]], word_bonus: Int = 0) -> List<Step> {

@@ -1,7 +1,7 @@
 import ./markers
 import ./span { Span }
 
-const default_markers = Notation.markers(markers.tei)
+const default_markers = Notation.markers(markers.default_forms)
 
 // A sheet with one row for each text, which is given by its name and contents.
 fn sheet_of(
@@ -62,7 +62,7 @@ test "sheets have to hide the same things, even if they share no text" {
   (notation, difference) = each(
     (Notation.tei, Difference.tei),
     (Notation.markers(["<lb*/>"]), Difference.markers),
-    (Notation.markers(markers.tei + ["|"]), Difference.markers),
+    (Notation.markers(markers.default_forms + ["|"]), Difference.markers),
   )
 
   sheets: List<Sheet> = [sheet_of("s", [("a", "ok")]), sheet_of("t", [("b", "ok")], notation)]

@@ -5,14 +5,14 @@
 // both could drop a word twice. A swap likewise seems to replace each of its words by the other.
 import ./align
 import ./edits { Edit }
-import ./overlaps { Request, Site, joint }
-import ./span { Span }
+import ./overlaps { Request, Site }
+import ./span { Span, joint }
 import ./words
 
 fn removed(text: [Char], change: Edit) -> [Char] { text[change.span.start..change.span.end] }
 
 fn words_in(text: [Char]) -> List<[Char]> {
-  words.tokens(text).filter(token => words.is_word_char(token[0]))
+  words.tokens(text).filter(token => words.is_word(token))
 }
 
 // An edit that may stand for others: it drops or adds words, or replaces one by an unlike one. It
@@ -94,7 +94,7 @@ fn leeways_of(text: [Char], requests: [Request], sites: [Site]) -> List<Leeway> 
   List.filled_by(sites.size, site_index => {
     site = sites[site_index]
     unclear = site.shares.flat_map(share => stretches[share.row].filter(stretch => {
-      share.changes.any(change => stretch.hull(change.span) == stretch)
+      share.changes.any(change => stretch.contains(change.span))
     }))
 
     Leeway { site_index, span: joint(unclear + [site.reach]), is_unclear: not unclear.is_empty() }

@@ -1,11 +1,11 @@
 // Plans for a source that may have changed since its rows were gathered: by hand, through another
 // sheet, or because this sheet was applied before.
 import ./edits { Edit, Patch }
-import ./overlaps { Request, find_sites, joint }
+import ./overlaps { Request, find_sites }
 import ./passages { Index, occurs_at, occurs_only_at }
 import ./plan { Conflict, Plan, Proposal, Reason }
 import ./reading { Reading }
-import ./span { Span }
+import ./span { Span, joint }
 import ./words
 
 // The differences between an earlier version of a text and the current one.
@@ -267,7 +267,7 @@ fn find_copied(text: [Char], rows: [Request], fates: [Fate]) -> List<Bool> {
 
       // Another sheet's edit has to be surely inside. If it drops one of two like words at the
       // passage's edge, the passage still reads as it did.
-      is_inside = passage.hull(change.reach) == passage
+      is_inside = passage.contains(change.reach)
       if is_inside or sheet_index == rows[at].sheet_index { return true }
     }
 

@@ -67,7 +67,7 @@ fn slack(tokens: [[Char]], span: Span, surplus: Size) -> (Size, Size) {
   (span.start - start, end - span.end)
 }
 
-fn count_words(tokens: [[Char]]) -> Int { tokens.count(token => words.is_word_char(token[0])) }
+fn count_words(tokens: [[Char]]) -> Int { tokens.count(token => words.is_word(token)) }
 
 spec fn is_rising(offsets: [Size]) -> Bool {
   every j in 0..offsets.size {

@@ -52,7 +52,7 @@ fn Part.text(self, number: Int, is_changed: Bool) -> Text {
   middle = if @is_dropped == is_changed { "" } else { " {@middle.text()}" }
   text = "{@left.text()}{middle}{if number == 1 { "," } else { "" }} {@right.text()}".char_list()
   words.tokens(text)
-    .map(token => text_of(token) + if words.is_word_char(token[0]) { "{number}" } else { "" })
+    .map(token => text_of(token) + if words.is_word(token) { "{number}" } else { "" })
     .join("")
 }
 

@@ -33,7 +33,7 @@ data Gather {
 
 fn Gather.notation(self) -> Notation {
   if @tei { return :tei }
-  :markers(if @markers.is_empty() { markers.tei } else { @markers })
+  :markers(if @markers.is_empty() { markers.default_forms } else { @markers })
 }
 
 data Apply {

@@ -11,8 +11,8 @@ fn is_form(text: Str) -> Bool {
   not opening.is_empty() and not closing.is_empty() and not closing.has('*')
 }
 
-// TEI's line, column and page beginnings.
-pub const tei: List<Form> = ["<lb*/>", "<cb*/>", "<pb*/>"]
+// What's hidden if gather is given neither --marker nor --tei: line, column and page beginnings.
+pub const default_forms: List<Form> = ["<lb*/>", "<cb*/>", "<pb*/>"]
 
 // Returns the size of the marker that `rest` begins with, if it begins with one.
 fn size_at_start(rest: [u8], form: Form) -> Size? {

@@ -1,4 +1,4 @@
-fn found(source: Str, forms: [Form] = tei) -> Text {
+fn found(source: Str, forms: [Form] = default_forms) -> Text {
   find(source, forms).map(span => source[span.start..span.end]).join(" ")
 }
 

@@ -45,7 +45,11 @@ pub fn decode(saved: [u8], id: sheet.Id) -> Origin? {
 
 test "a damaged origin is refused" {
   source = Source { name: "a", text: "ok", excerpts: [Span { start: 0, end: 2 }] }
-  origin = Origin { notation: each(Notation.markers(markers.tei), Notation.tei), sources: [source] }
+  origin = Origin {
+    notation: each(Notation.markers(markers.default_forms), Notation.tei),
+    sources: [source],
+  }
+
   (saved, id) = origin.encode()
   expect decode(saved, id) == origin
   expect decode(saved.replace("ok", "og"), id) is none

@@ -3,7 +3,7 @@
 // Edits that meet form a site. The rows at a site agree if each of them alone would leave the text
 // there reading the same.
 import ./edits { Edit, applied, edited, in_order }
-import ./span { Span }
+import ./span { Span, joint }
 
 // What one row asks for. If it `is_held` for some other reason, it can't be accepted, but it can
 // still contradict another.
@@ -182,16 +182,6 @@ fn site_of(members: [Member], requests: [Request]) -> Site {
   Site { shares, reach }
 }
 
-pub fn joint(spans: [Span]) -> Span {
-  claim every each in spans { result.covers(each) }
-  claim (any each in spans { each.start == result.start })
-    and any each in spans { each.end == result.end }
-
-  var all = spans[0]
-  for each in spans { all = all.hull(each) }
-  all
-}
-
 spec fn Member.has_zone(self, requests: [Request]) -> Bool {
   if not @is_in(requests) { return false }
   change = @change(requests)
@@ -253,7 +243,8 @@ spec fn are_apart(sites: [Site]) -> Bool {
   }
 }
 
-pub spec fn are_in_order(sites: [Site]) -> Bool {
+// Whether each site's reach ends before the next one's starts, or just there.
+pub spec fn are_sorted_by_reach(sites: [Site]) -> Bool {
   every j in 0..sites.size {
     every i in 0..j { sites[i].reach.end <= sites[j].reach.start }
   }
@@ -270,7 +261,7 @@ pub fn find_sites(requests: [Request]) -> List<Site> {
     }
   }
 
-  claim are_apart(result) and are_in_order(result)
+  claim are_apart(result) and are_sorted_by_reach(result)
 
   members = members_of(requests)
   var sites = List<Site>(), first = 0, end = 0

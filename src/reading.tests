@@ -1,4 +1,4 @@
-const milestones = Notation.markers(markers.tei)
+const milestones = Notation.markers(markers.default_forms)
 
 fn visible(source: Str) -> Text { text_of(Reading(source, milestones).chars) }
 

@@ -4,8 +4,8 @@
 import ./doubts
 import ./echoes
 import ./edits { Edit, in_order }
-import ./overlaps { Request, Site, are_in_order, find_sites, is_clear_of, is_from, joint }
-import ./span { Span }
+import ./overlaps { Request, Site, are_sorted_by_reach, find_sites, is_clear_of, is_from }
+import ./span { Span, joint }
 
 pub data Verdict {
   accepted: List<Edit>,
@@ -31,7 +31,7 @@ spec fn crosses(site: Site, row: Int, requests: [Request]) -> Bool {
 }
 
 fn crossing(sites: [Site], row: Size, requests: [Request]) -> List<Site> {
-  proved require are_in_order(sites)
+  proved require are_sorted_by_reach(sites)
   claim every site in result { sites.has(site) and crosses(site, row, requests) }
   claim every site in sites { result.has(site) or not crosses(site, row, requests) }
 
@@ -61,7 +61,7 @@ spec fn is_marked_at(site: Site, row: Int, marks: [Bool]) -> Bool {
 }
 
 fn find_contested(text: [Char], requests: [Request], sites: [Site]) -> List<Bool> {
-  proved require are_in_order(sites) and every site in sites { is_from(site, requests) }
+  proved require are_sorted_by_reach(sites) and every site in sites { is_from(site, requests) }
 
   // Every row at a site where the rows disagree is contested.
   claim result.size == requests.size

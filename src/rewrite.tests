@@ -40,8 +40,8 @@ test "line endings and look-alikes that weren't edited keep their bytes" {
 
 test "an edit can't make or spoil a marker" {
   expect rewritten("a b", "a | b") is none
-  expect rewritten("a b/>", "<lb b/>", :markers(markers.tei)) is none
-  expect rewritten("a <lb<pb/>/>", "A <lb/>", :markers(markers.tei)) == "A <lb<pb/>/>"
+  expect rewritten("a b/>", "<lb b/>", :markers(markers.default_forms)) is none
+  expect rewritten("a <lb<pb/>/>", "A <lb/>", :markers(markers.default_forms)) == "A <lb<pb/>/>"
 }
 
 test "an edit is refused if the text wouldn't read as it was typed" {

@@ -8,7 +8,25 @@ pub fn Span.hull(self, other: Span) -> Span {
   Span { start: min(@start, other.start), end: max(@end, other.end) }
 }
 
+// The smallest span that covers them all. There has to be at least one.
+pub fn joint(spans: [Span]) -> Span {
+  claim every each in spans { result.covers(each) }
+  claim (any each in spans { each.start == result.start })
+    and any each in spans { each.end == result.end }
+
+  var all = spans[0]
+  for each in spans { all = all.hull(each) }
+  all
+}
+
 pub spec fn Span.covers(self, other: Span) -> Bool { @start <= other.start and other.end <= @end }
+
+// Only claims can call `covers`, so this is the same test for code.
+pub fn Span.contains(self, other: Span) -> Bool {
+  claim result == @covers(other)
+
+  @hull(other) == self
+}
 
 pub spec fn Span.avoids(self, other: Span) -> Bool { @end <= other.start or other.end <= @start }
 

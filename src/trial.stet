@@ -2,10 +2,9 @@
 // doesn't hold back the others. `rewrite` still checks the whole of the new text.
 import ./dividers
 import ./edits { Edit }
-import ./overlaps { joint }
 import ./reading { Reading, divider }
 import ./rewrite
-import ./span { Span }
+import ./span { Span, joint }
 import ./splice { Splice }
 import ./words
 import ./xml

@@ -21,6 +21,8 @@ pub fn is_word_char(found: Char) -> Bool {
     or unicode.category(found) is :private_use
 }
 
+pub fn is_word(token: [Char]) -> Bool { is_word_char(token[0]) }
+
 // Cuts a text into tokens, each of which is a whole word or one other character.
 pub fn tokens(text: [Char]) -> List<[Char]> {
   claim every token in result { token.size > 0 }
@@ -43,7 +45,7 @@ pub fn tokens(text: [Char]) -> List<[Char]> {
 pub fn find(text: [Char]) -> List<Span> {
   var found = List<Span>(), start = 0
   for token in tokens(text) {
-    if is_word_char(token[0]) { found.push(Span { start, end: start + token.size }) }
+    if is_word(token) { found.push(Span { start, end: start + token.size }) }
     start += token.size
   }
 
