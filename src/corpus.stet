@@ -5,6 +5,7 @@ import ./journal
 import ./nesting
 import ./origin { Origin }
 import ./reading { Notation, Reading }
+import ./regular_file
 import ./review { Found }
 import ./sheet
 
@@ -117,11 +118,9 @@ fn Corpus.may_write(self, name: Str) -> Bool {
 // Reads a source that's about to be changed.
 pub fn Corpus.examine(self, name: Str) -> Found {
   text = @folder.read_text(name) catch e {
-    return match e.reason {
-      :missing | :link | :is_folder | :not_folder | :not_file | :not_utf8 => :unavailable(:missing)
-      :denied => :unavailable(:protected)
-      else => fail e
-    }
+    if regular_file.is_absent(e) or e.reason is :not_utf8 { return :unavailable(:missing) }
+    if e.reason is :denied { return :unavailable(:protected) }
+    fail e
   }
 
   if @folder.is_open_for_writing(name) == true { return :unavailable(:in_use) }

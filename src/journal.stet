@@ -2,9 +2,10 @@
 //
 // A commit is a folder with a manifest, and a slot for each file. Its name says how far it has got:
 //
-//   draft     The slots are being filled with the new versions, or the folder is being removed.
-//   pending   The slots are being exchanged with the files. If it's found so, it's rolled back.
-//   commit-N  It's done, and the slots hold the old versions.
+//   draft      The slots are being filled with the new versions, or the folder is being removed.
+//   pending    The slots are being exchanged with the files. If it's found so, it's rolled back.
+//   commit-N   It's done, and the slots hold the old versions.
+//   rescued-N  It was rolled back, but for files that had changed. Their other versions are here.
 //
 // Files are exchanged and not overwritten, because other programs ignore our lock. If one saves a
 // file at the last instant, its version ends up in the slot, where we see it and put it back.
@@ -14,10 +15,32 @@ import file_details
 import io
 import sha256
 import ./permissions { Permissions }
+import ./regular_file
 
 pub const home = ".concord"
 const draft = ".concord/draft"
 pub const pending = ".concord/pending"
+
+// The other folders have one of these prefixes, and a number.
+const done_prefix = "commit-"
+const rescued_prefix = "rescued-"
+
+fn numbered(prefix: Str, number: Int) -> Text { "{home}/{prefix}{number}" }
+
+fn manifest_in(commit_folder: Str) -> Text { "{commit_folder}/manifest" }
+
+fn slot_in(commit_folder: Str, index: Int) -> Text { "{commit_folder}/{index}" }
+
+// Where a file waits during an exchange that takes several steps.
+fn aside_of(slot: Str) -> Text { "{slot}.aside" }
+
+// Where a copy is made that will take the slot's place.
+fn spare_of(slot: Str) -> Text { "{slot}.spare" }
+
+fn parent_of(name: Str) -> Text {
+  (parent, last) = name.cut_last('/')
+  if last is none { "" } else { parent }
+}
 
 // `before` and `after` differ.
 pub data Change { name: Text, before: Text, after: Text }
@@ -39,14 +62,14 @@ data Manifest { entries: List<Entry> }
 Manifest is Bytes { is_saved = true }
 
 fn read_manifest(folder: io.Folder, commit_folder: Str) -> Manifest {
-  name = "{commit_folder}/manifest"
+  name = manifest_in(commit_folder)
   bytes.try_decode<Manifest>(folder.read(name)) else fail folder.error(name, :invalid)
 }
 
 // Returns none unless there's a regular file with this name.
 fn digest_of(folder: io.Folder, name: Str) -> Digest? {
   contents = folder.read(name) catch e {
-    if e.reason is :missing | :link | :is_folder | :not_folder | :not_file { return none }
+    if regular_file.is_absent(e) { return none }
     fail e
   }
 
@@ -59,8 +82,6 @@ fn next_number(folder: io.Folder, prefix: Str) -> Int {
     folder.list_names(home).filter_map(name => u32.of(try (try name.strip_prefix(prefix)).to_int()))
   Int(taken.max() else 0) + 1
 }
-
-fn aside_of(slot: Str) -> Text { "{slot}.aside" }
 
 fn exchange(folder: io.Folder, slot: Str, name: Str) {
   if folder.swap(slot, name) { return }
@@ -125,10 +146,10 @@ fn prepare(folder: io.Folder, changes: [Change]) -> Manifest {
 
   folder.make_folders(draft, mode: 0o700)  // A text may be private only because its folder is.
   manifest = Manifest {
-    entries: List.filled_by(changes.size, at => fill_slot(folder, "{draft}/{at}", changes[at])),
+    entries: List.filled_by(changes.size, at => fill_slot(folder, slot_in(draft, at), changes[at])),
   }
 
-  folder.save("{draft}/manifest", bytes.encode(manifest), durable: false)
+  folder.save(manifest_in(draft), bytes.encode(manifest), durable: false)
   folder.sync_tree(draft)
   folder.rename(draft, pending)
   manifest
@@ -174,10 +195,10 @@ pub fn commit(folder: io.Folder, changes: [Change]) -> Int {
   }
 
   manifest = prepare(folder, changes)
-  for index, entry in manifest.entries { install(folder, "{pending}/{index}", entry) }
+  for index, entry in manifest.entries { install(folder, slot_in(pending, index), entry) }
 
-  number = next_number(folder, "commit-")
-  folder.rename(pending, "{home}/commit-{number}")
+  number = next_number(folder, done_prefix)
+  folder.rename(pending, numbered(done_prefix, number))
   number
 }
 
@@ -187,7 +208,7 @@ fn is_as_committed(folder: io.Folder, slot: Str, entry: Entry) -> Bool {
   now = permissions.of(folder, entry.name)
   if entry.new_permissions is not none { return now == entry.new_permissions }
   old_version = permissions.of(folder, slot) else return false
-  committer = (permissions.of(folder, "{parent_of(slot)}/manifest") else return false).user
+  committer = (permissions.of(folder, manifest_in(parent_of(slot))) else return false).user
   user = if committer == 0 { old_version.user } else { committer }
   now == Permissions { ..old_version, mode: old_version.mode & 0o777, user }
 }
@@ -201,7 +222,7 @@ fn pass_on_permissions(folder: io.Folder, slot: Str, entry: Entry) {
   }
 
   if folder.is_open_for_writing(slot) == true { fail folder.error(entry.name, :busy) }
-  spare = "{slot}.spare"
+  spare = spare_of(slot)
   folder.remove(spare)
   permissions.stage(folder, entry.name, folder.read(slot), at: spare)
   folder.sync(spare)
@@ -243,14 +264,14 @@ fn roll_back(folder: io.Folder) -> List<Stranded> {
   }
 
   manifest = read_manifest(folder, pending)
-  rescued = "{home}/rescued-{next_number(folder, "rescued-")}"
+  rescued = numbered(rescued_prefix, next_number(folder, rescued_prefix))
   var stranded = List<Stranded>()
   for index, entry in manifest.entries {
-    slot = "{pending}/{index}"
+    (slot, kept) = (slot_in(pending, index), slot_in(rescued, index))
     if not mend_exchange(folder, slot, entry.name) {
-      stranded.push(Stranded { name: entry.name, other_version: aside_of("{rescued}/{index}") })
+      stranded.push(Stranded { name: entry.name, other_version: aside_of(kept) })
     } else if not restore(folder, slot, entry) {
-      stranded.push(Stranded { name: entry.name, other_version: "{rescued}/{index}" })
+      stranded.push(Stranded { name: entry.name, other_version: kept })
     }
   }
 
@@ -259,11 +280,6 @@ fn roll_back(folder: io.Folder) -> List<Stranded> {
   file_changes.sync_reachable(folder, parents.keys())
   folder.rename(pending, if stranded.is_empty() { draft } else { rescued })
   stranded
-}
-
-fn parent_of(name: Str) -> Text {
-  (parent, last) = name.cut_last('/')
-  if last is none { "" } else { parent }
 }
 
 pub type CannotUndo =
@@ -296,10 +312,10 @@ fn may_go_back(folder: io.Folder, slot: Str, entry: Entry) -> Bool {
 
 // Marks a commit as unfinished, so that `recover` rolls it back.
 pub fn reopen(folder: io.Folder, number: Int) {
-  done = "{home}/commit-{number}"
+  done = numbered(done_prefix, number)
   if not folder.exists(done) { fail CannotUndo.no_commit(number) }
   for index, entry in read_manifest(folder, done).entries {
-    slot = "{done}/{index}"
+    slot = slot_in(done, index)
     if digest_of(folder, entry.name) != entry.after { fail CannotUndo.changed_since(entry.name) }
     if digest_of(folder, slot) != entry.before { fail CannotUndo.damaged(entry.name) }
     if folder.is_open_for_writing(entry.name) == true { fail folder.error(entry.name, :busy) }

@@ -2,6 +2,7 @@
 import file_details
 import io
 import unix { FileInfo }
+import ./regular_file
 
 // `acl` is the POSIX ACL as Linux stores it, and is empty if the file has none.
 pub data Permissions { mode: Int, user: Int, group: Int, acl: List<u8> }
@@ -17,7 +18,7 @@ fn acl_of(file: io.File) -> List<u8> {
 // Returns none unless there's a regular file with this name.
 pub fn of(folder: io.Folder, name: Str) -> Permissions? {
   file = folder.open(name) catch e {
-    if e.reason is :missing | :link | :is_folder | :not_folder | :not_file { return none }
+    if regular_file.is_absent(e) { return none }
     fail e
   }
 
