@@ -48,7 +48,7 @@ pub data Change { name: Text, before: Text, after: Text }
 type Digest = [u8; 32]
 
 // The two versions' permissions differ if the user couldn't keep the owner or the group. Earlier
-// releases didn't record them.
+// releases saved neither, which only `as_committed` has to allow for.
 data Entry {
   name: Text,
   before: Digest,
@@ -56,6 +56,9 @@ data Entry {
   old_permissions: Permissions? = none,
   new_permissions: Permissions? = none,
 }
+
+// This release always saves the new version's permissions, since it made that file itself.
+fn Entry.is_from_earlier_release(self) -> Bool { @new_permissions is none }
 
 data Manifest { entries: List<Entry> }
 
@@ -126,7 +129,7 @@ fn fill_slot(folder: io.Folder, slot: Str, change: Change) -> Entry {
     before: sha256.sha256(change.before),
     after: sha256.sha256(change.after),
     old_permissions,
-    new_permissions: permissions.of(folder, slot),
+    new_permissions: permissions.of(folder, slot) else fail folder.error(slot, :missing),
   }
 }
 
@@ -202,24 +205,27 @@ pub fn commit(folder: io.Folder, changes: [Change]) -> Int {
   number
 }
 
-// Whether the text has the permissions that the commit gave it. If those weren't recorded, they
-// were the old version's without any setuid, setgid or sticky bit, and only root kept the owner.
-fn is_as_committed(folder: io.Folder, slot: Str, entry: Entry) -> Bool {
-  now = permissions.of(folder, entry.name)
-  if entry.new_permissions is not none { return now == entry.new_permissions }
-  old_version = permissions.of(folder, slot) else return false
-  committer = (permissions.of(folder, manifest_in(parent_of(slot))) else return false).user
-  user = if committer == 0 { old_version.user } else { committer }
-  now == Permissions { ..old_version, mode: old_version.mode & 0o777, user }
+// Returns the entry with the permissions that the commit left on both versions. For an earlier
+// release, they're worked out from the commit's files, if those are still there. It gave the new
+// version the old one's, without any setuid, setgid or sticky bit, and only root kept the owner.
+fn as_committed(folder: io.Folder, slot: Str, entry: Entry) -> Entry {
+  if not entry.is_from_earlier_release() { return entry }
+  old_version = permissions.of(folder, slot) else return entry
+  manifest = permissions.of(folder, manifest_in(parent_of(slot))) else return entry
+  user = if manifest.user == 0 { old_version.user } else { manifest.user }
+  Entry {
+    ..entry,
+    old_permissions: old_version,
+    new_permissions: Permissions { ..old_version, mode: old_version.mode & 0o777, user },
+  }
 }
 
 // If the text's permissions have changed since it was installed, gives the old version the same.
 // That takes a copy, since the old file may be another user's, or have other names.
 fn pass_on_permissions(folder: io.Folder, slot: Str, entry: Entry) {
   old_version = permissions.of(folder, slot) else return
-  if is_as_committed(folder, slot, entry) or old_version == permissions.of(folder, entry.name) {
-    return
-  }
+  now = permissions.of(folder, entry.name)
+  if now == old_version or now == as_committed(folder, slot, entry).new_permissions { return }
 
   if folder.is_open_for_writing(slot) == true { fail folder.error(entry.name, :busy) }
   spare = spare_of(slot)
@@ -304,10 +310,10 @@ pub CannotUndo is Shown {
 // Whether to put the old version back would reverse no change to the text's permissions, and make
 // none either. It's a file of its own, so it brings its permissions with it.
 fn may_go_back(folder: io.Folder, slot: Str, entry: Entry) -> Bool {
-  old_version = permissions.of(folder, slot)
-  if old_version == permissions.of(folder, entry.name) { return true }
-  is_as_committed(folder, slot, entry)
-    and (entry.old_permissions is none or old_version == entry.old_permissions)
+  (old_version, now) = (permissions.of(folder, slot), permissions.of(folder, entry.name))
+  if now == old_version { return true }
+  committed = as_committed(folder, slot, entry)
+  old_version == committed.old_permissions and now == committed.new_permissions
 }
 
 // Marks a commit as unfinished, so that `recover` rolls it back.
