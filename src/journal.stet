@@ -158,6 +158,21 @@ fn prepare(folder: io.Folder, changes: [Change]) -> Manifest {
   manifest
 }
 
+// What another program may have done to a file at the last instant before it was moved to its slot.
+type Meddling = opened | saved | changed_permissions
+
+fn find_meddling(
+  folder: io.Folder,
+  slot: Str,
+  digest: Digest,
+  expected: Permissions?,
+) -> Meddling? {
+  if folder.is_open_for_writing(slot) == true { return :opened }
+  if digest_of(folder, slot) != digest { return :saved }
+  if permissions.of(folder, slot) != expected { return :changed_permissions }
+  none
+}
+
 fn install(folder: io.Folder, slot: Str, entry: Entry) {
   // The version that's taken out is the one that was read, has the permissions that were copied,
   // and isn't known to be open for writing.
@@ -176,10 +191,10 @@ fn install(folder: io.Folder, slot: Str, entry: Entry) {
 
   if digest_of(folder, entry.name) != entry.before { fail folder.error(entry.name, :changed) }
   exchange(folder, slot, entry.name)
-  if folder.is_open_for_writing(slot) == true { fail folder.error(entry.name, :busy) }
-  if digest_of(folder, slot) != entry.before { fail folder.error(entry.name, :changed) }
-  if permissions.of(folder, slot) != entry.old_permissions {
-    fail folder.error(entry.name, :changed)
+  match find_meddling(folder, slot, entry.before, entry.old_permissions) {
+    none => {}
+    :opened => fail folder.error(entry.name, :busy)
+    :saved | :changed_permissions => fail folder.error(entry.name, :changed)
   }
 }
 
@@ -235,29 +250,41 @@ fn pass_on_permissions(folder: io.Folder, slot: Str, entry: Entry) {
   folder.rename(spare, slot)
 }
 
-// Returns false if somebody has changed the new version, which is then left where it is.
-fn restore(folder: io.Folder, slot: Str, entry: Entry) -> Bool {
-  is_installed =
-    digest_of(folder, slot) != entry.after and digest_of(folder, entry.name) == entry.after
-  seen = if is_installed { permissions.of(folder, entry.name) } else { none }
-  if is_installed {
-    pass_on_permissions(folder, slot, entry)
-    exchange(folder, slot, entry.name)
-  }
+fn is_installed(folder: io.Folder, slot: Str, entry: Entry) -> Bool {
+  digest_of(folder, slot) != entry.after and digest_of(folder, entry.name) == entry.after
+}
 
-  // The slot is about to be removed, and another program may have opened or saved the new version
-  // at the last instant, or changed its permissions. If so, that goes back.
-  is_open = folder.is_open_for_writing(slot) == true
-  if is_installed and (is_open or digest_of(folder, slot) != entry.after) {
-    exchange(folder, slot, entry.name)
-  } else if is_installed and permissions.of(folder, slot) != seen {
-    exchange(folder, slot, entry.name)
-    return restore(folder, slot, entry)
-  }
+// Exchanges the new version for the old. The slot is about to be removed, so if another program has
+// meddled with the new version, that goes back in place.
+fn uninstall(folder: io.Folder, slot: Str, entry: Entry) -> Meddling? {
+  seen = permissions.of(folder, entry.name)
+  pass_on_permissions(folder, slot, entry)
+  exchange(folder, slot, entry.name)
+  meddling = find_meddling(folder, slot, entry.after, seen)
+  if meddling is not none { exchange(folder, slot, entry.name) }
+  meddling
+}
 
-  if is_open { fail folder.error(entry.name, :busy) }
+// Whether the slot holds only our own new version, or a copy of what's in place.
+fn may_discard(folder: io.Folder, slot: Str, entry: Entry) -> Bool {
   in_slot = digest_of(folder, slot)
   in_slot == entry.after or in_slot == digest_of(folder, entry.name)
+}
+
+// Returns false if somebody has changed the new version, which is then left where it is.
+fn restore(folder: io.Folder, slot: Str, entry: Entry) -> Bool {
+  // Each round passes on the text's latest permissions. So there's only another if somebody changes
+  // them yet again during this one, and it ends as soon as they stop.
+  while is_installed(folder, slot, entry) {
+    match uninstall(folder, slot, entry) {
+      :changed_permissions => continue
+      :opened => fail folder.error(entry.name, :busy)
+      none | :saved => return may_discard(folder, slot, entry)
+    }
+  }
+
+  if folder.is_open_for_writing(slot) == true { fail folder.error(entry.name, :busy) }
+  may_discard(folder, slot, entry)
 }
 
 // A file that couldn't be rolled back, and where its other version is.
