@@ -136,41 +136,35 @@ pub spec fn was_shown(change: Edit, excerpt: Span, gathered: Reading, current: R
 }
 
 // A text as it was gathered, and as it is. That's the same for every sheet.
-data History { gathered: Index, current: Index, drift: Drift }
+data History { gathered: Index, current: Index, since_gathered: Drift }
 
 fn History.new(gathered: [Char], current: [Char]) -> History {
   claim result.gathered.chars == gathered and result.current.chars == current
 
-  History { gathered: Index(gathered), current: Index(current), drift: Drift(gathered, current) }
+  History {
+    gathered: Index(gathered),
+    current: Index(current),
+    since_gathered: Drift(gathered, current),
+  }
 }
 
-// A text as it was gathered, as the rows would have left that, and as it is.
+// A text's history, and a third version: the gathered one as some rows would have left it.
 data Versions {
-  gathered: read Index,
+  history: read History,
   applied: Index,
-  current: read Index,
   accepted: read Patch,
-  since_gathered: read Drift,
   since_applied: Drift,
   landmarks: List<Span>,  // of `since_applied`
 }
 
 fn Versions.new(history: History, intended: Plan) -> Versions {
-  claim result.gathered.chars == history.gathered.chars
-  claim result.current.chars == history.current.chars
+  claim result.history.gathered.chars == history.gathered.chars
+  claim result.history.current.chars == history.current.chars
 
   applied = Index(intended.made.chars)
   since_applied = Drift(applied.chars, history.current.chars)
   landmarks = since_applied.landmarks(applied)
-  Versions {
-    gathered: history.gathered,
-    applied,
-    current: history.current,
-    accepted: intended.patch,
-    since_gathered: history.drift,
-    since_applied,
-    landmarks,
-  }
+  Versions { history, applied, accepted: intended.patch, since_applied, landmarks }
 }
 
 // Whether a row's edits seem to have been made where its excerpt was.
@@ -186,8 +180,9 @@ fn Versions.shows_made(self, excerpt: Span, nearby: [Span]) -> Bool {
 fn Versions.has_gained(self, excerpt: Span, nearby: [Span]) -> Bool {
   if_made = @accepted.follow(excerpt).after
   passage = passages.around(@applied.chars, if_made)
-  follow(@applied, if_made, nearby.map(each => @accepted.follow(each).after), @current) is :found(_)
-    and @gathered.search(@applied.chars[passage.start..passage.end]) is :nowhere
+  nearby_if_made = nearby.map(each => @accepted.follow(each).after)
+  follow(@applied, if_made, nearby_if_made, @history.current) is :found(_)
+    and @history.gathered.search(@applied.chars[passage.start..passage.end]) is :nowhere
 }
 
 // A comparison of two versions may pair an excerpt with its look-alike, so it never decides where
@@ -195,31 +190,41 @@ fn Versions.has_gained(self, excerpt: Span, nearby: [Span]) -> Bool {
 // lost.
 fn Versions.fate_of(self, row: Request) -> Fate {
   claim if result is :found(place) {
-    is_the_one_place(@gathered.chars, row.excerpt, @current.chars, place)
+    is_the_one_place(@history.gathered.chars, row.excerpt, @history.current.chars, place)
   }
 
-  nearby = vicinities(@gathered.chars, row.changes)
-  fate = follow(@gathered, row.excerpt, nearby, @current)
+  nearby = vicinities(@history.gathered.chars, row.changes)
+  fate = follow(@history.gathered, row.excerpt, nearby, @history.current)
   if row.is_held { return fate }
 
   seems_made = @shows_made(row.excerpt, nearby)
+  drift = @history.since_gathered
   match fate {
-    :lost(_) if seems_made and not @since_gathered.spares(row.excerpt, nearby) => :already_made
+    :lost(_) if seems_made and not drift.spares(row.excerpt, nearby) => :already_made
     :lost(:source_changed) if @has_gained(row.excerpt, nearby) => :already_made
     :found(_) if seems_made => :lost(:source_changed)
     else => fate
   }
 }
 
-// Returns the fates of one sheet's rows, if that's the only sheet, and its text reads differently.
-fn fates_alone(gathered: Reading, history: History, proposals: [Proposal]) -> List<Fate> {
-  intended = plan.settle(gathered, proposals)
-  reasons = intended.conflicts.map(conflict => conflict?.reason)
+// What each of some rows asks of the gathered text, and what has become of it.
+data Traced { rows: List<Request>, fates: List<Fate> }
+
+// Traces rows into a text that reads differently now. `intended` is their plan for `gathered`.
+fn trace_rows(
+  gathered: Reading,
+  history: History,
+  proposals: [Proposal],
+  intended: Plan,
+) -> Traced {
+  rows = plan.requests_for(gathered, proposals, intended.conflicts.map(each => each?.reason))
   versions = Versions(history, intended)
   is_applied = history.current.chars == intended.made.chars
-  plan.requests_for(gathered, proposals, reasons).map(row => {
-    if is_applied and not row.is_held { :already_made } else { versions.fate_of(row) }
+  fates = rows.map(row => {
+    if is_applied and not row.is_held { Fate.already_made } else { versions.fate_of(row) }
   })
+
+  Traced { rows, fates }
 }
 
 // One of several sheets may have been applied without the others, and then its edits are only seen
@@ -238,7 +243,8 @@ fn heed_each_sheet(
   sheets = List.filled_by(proposals.size, row => row).group_by(row => proposals[row].sheet_index)
   if sheets.size == 1 { return }
   for _, rows in sheets {
-    alone = fates_alone(gathered, history, rows.map(row => copy proposals[row]))
+    own = rows.map(row => copy proposals[row])
+    alone = trace_rows(gathered, history, own, plan.settle(gathered, own)).fates
     for at, row in rows {
       if held[row] is not none or fates[row] is :already_made { continue }
       if alone[at] is not :found(_) { fates[row] = alone[at] }
@@ -246,11 +252,9 @@ fn heed_each_sheet(
   }
 }
 
-// Marks the rows that were found at what the other rows show to be a copy of their words.
-fn find_copied(text: [Char], rows: [Request], fates: [Fate]) -> List<Bool> {
-  proved require every row in rows { row.is_well_formed() }
-
-  // A passage in which an edit has been made no longer reads as it did.
+// Marks the rows that were found, though another row's edit has been made in their passage. That no
+// longer reads as it did, so what was found is a copy.
+fn find_copies(text: [Char], rows: [Request], fates: [Fate]) -> List<Bool> {
   var made = List<(Edit, Size)>()
   for at, row in rows {
     if fates[at] is not :already_made { continue }
@@ -258,7 +262,7 @@ fn find_copied(text: [Char], rows: [Request], fates: [Fate]) -> List<Bool> {
   }
 
   made.sort_by(((change, _)) => change.span.end)
-  var is_copied = List.filled_by(rows.size, at => {
+  List.filled_by(rows.size, at => {
     if made.is_empty() or fates[at] is not :found(_) { return false }
     passage = passages.around(text, rows[at].excerpt)
     next = made.partition_point(((change, _)) => change.span.end <= passage.start)
@@ -273,8 +277,13 @@ fn find_copied(text: [Char], rows: [Request], fates: [Fate]) -> List<Bool> {
 
     false
   })
+}
 
-  // If rows that make one edit are found apart, it would be made twice.
+// Marks the rows that make one edit, but are no longer in one place. It would be made twice.
+fn find_parted(rows: [Request], fates: [Fate]) -> List<Bool> {
+  proved require every row in rows { row.is_well_formed() }
+
+  var is_parted = List.filled(rows.size, false)
   for site in find_sites(rows) {
     placed = site.shares.map(share => share.row).filter(row => fates[row] is not :lost(_))
     shifts = placed.map(row => if fates[row] is :found(place) {
@@ -284,10 +293,10 @@ fn find_copied(text: [Char], rows: [Request], fates: [Fate]) -> List<Bool> {
     })
 
     if shifts.all(shift => shift == shifts[0]) { continue }
-    for row in placed { is_copied[row] = true }
+    for row in placed { is_parted[row] = true }
   }
 
-  is_copied
+  is_parted
 }
 
 // Turns a row into one that asks for nothing, and comes back showing what's there now.
@@ -339,11 +348,11 @@ pub fn settle(gathered: Reading, current: Reading, proposals: [Proposal]) -> Pla
   }
 
   history = History(gathered.chars, current.chars)
-  versions = Versions(history, intended)
-  rows = plan.requests_for(gathered, proposals, reasons)
-  var fates = rows.map(row => versions.fate_of(row))
+  traced = trace_rows(gathered, history, proposals, intended)
+  var fates = take traced.fates
   heed_each_sheet(edit fates, gathered, history, proposals, held)
-  is_copied = find_copied(gathered.chars, rows, fates)
+  is_copy = find_copies(gathered.chars, traced.rows, fates)
+  is_parted = find_parted(traced.rows, fates)
   var relocated = List<Proposal>()
   for row, proposal in proposals {
     invariant every moved in relocated {
@@ -356,7 +365,7 @@ pub fn settle(gathered: Reading, current: Reading, proposals: [Proposal]) -> Pla
     reason: Reason = match fates[row] {
       :already_made => continue
       :lost(why) => why
-      :found(_) if is_copied[row] => :source_changed
+      :found(_) if is_copy[row] or is_parted[row] => :source_changed
       :found(place) => {
         relocated.push(Proposal { ..proposal, excerpt: place, held: held[row] })
         continue
@@ -364,7 +373,7 @@ pub fn settle(gathered: Reading, current: Reading, proposals: [Proposal]) -> Pla
     }
 
     relocated.push(
-      displaced(proposal, versions.since_gathered.patch, current.chars, held[row] else reason)
+      displaced(proposal, history.since_gathered.patch, current.chars, held[row] else reason)
     )
   }
 
