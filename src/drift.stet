@@ -317,36 +317,26 @@ fn lasting_reason(conflict: Conflict?) -> Reason? {
   if reason.depends_on_markup() { none } else { reason }
 }
 
-// The proposals are for `gathered`, and the plan is for `current`. It leaves out any row whose
-// edits have been made already.
-pub fn settle(gathered: Reading, current: Reading, proposals: [Proposal]) -> Plan {
-  claim if current == gathered { result == plan.settle(gathered, proposals) }
+fn lasting_reasons(intended: Plan) -> List<Reason?> {
+  intended.conflicts.map(conflict => lasting_reason(conflict))
+}
 
-  // Whatever others have written is kept: the new text is the current one, with edits only to words
-  // that the scholar saw in a row. In the text as it was gathered, nothing stood in that row's way,
-  // unless it was TEI's markup.
-  claim result.only_edits(current)
-  claim every change in result.accepted {
-    any row, proposal in proposals {
-      was_shown(change, proposal.excerpt, gathered, current)
-        and lasting_reason(plan.settle(gathered, proposals).conflicts[row]) is none
+// Moves each row to its place in a text that reads differently now, or else holds it. It leaves out
+// those whose edits have been made.
+fn relocate(
+  gathered: Reading,
+  current: Reading,
+  proposals: [Proposal],
+  intended: Plan,
+) -> List<Proposal> {
+  claim every moved in result {
+    moved.held is not none or any at, each in proposals {
+      is_the_one_place(gathered.chars, each.excerpt, current.chars, moved.excerpt)
+        and lasting_reason(intended.conflicts[at]) is none
     }
   }
 
-  // Contradictions are judged in the text that the scholar saw, so that a row can't win just
-  // because its rival's passage has changed.
-  intended = plan.settle(gathered, proposals)
-  if current == gathered { return intended }
-  reasons = intended.conflicts.map(conflict => conflict?.reason)
-  held = intended.conflicts.map(conflict => lasting_reason(conflict))
-  if current.chars == intended.made.chars and (current.chars != gathered.chars or held == reasons) {
-    return Plan { made: current, accepted: [], patch: Patch([]), conflicts: intended.conflicts }
-  }
-
-  if current.chars == gathered.chars {
-    return plan.settle(current, plan.with_holds(proposals, held))
-  }
-
+  held = lasting_reasons(intended)
   history = History(gathered.chars, current.chars)
   traced = trace_rows(gathered, history, proposals, intended)
   var fates = take traced.fates
@@ -377,5 +367,53 @@ pub fn settle(gathered: Reading, current: Reading, proposals: [Proposal]) -> Pla
     )
   }
 
-  plan.settle(current, relocated)
+  relocated
+}
+
+// What has become of a text since its rows were gathered.
+type State =
+  | untouched    // No byte has changed, so the rows' plan stands.
+  | as_intended  // It reads as that plan would leave it, so only the conflicts remain.
+  | marked_up    // Only its markers have changed, so each row is tried again where it was.
+  | reworded     // It reads differently, so each row has to be found again.
+
+fn state_of(gathered: Reading, current: Reading, intended: Plan) -> State {
+  if current == gathered { return :untouched }
+  is_as_intended = current.chars == intended.made.chars
+  if current.chars != gathered.chars {
+    return if is_as_intended { :as_intended } else { :reworded }
+  }
+
+  // A plan may change nothing just because markup was in its rows' way, and that may have gone.
+  was_hindered = intended.conflicts.any(each => each?.reason.depends_on_markup() == true)
+  if is_as_intended and not was_hindered { :as_intended } else { :marked_up }
+}
+
+// The proposals are for `gathered`, and the plan is for `current`. It leaves out any row whose
+// edits have been made already.
+pub fn settle(gathered: Reading, current: Reading, proposals: [Proposal]) -> Plan {
+  claim if current == gathered { result == plan.settle(gathered, proposals) }
+
+  // Whatever others have written is kept: the new text is the current one, with edits only to words
+  // that the scholar saw in a row. In the text as it was gathered, nothing stood in that row's way,
+  // unless it was TEI's markup.
+  claim result.only_edits(current)
+  claim every change in result.accepted {
+    any row, proposal in proposals {
+      was_shown(change, proposal.excerpt, gathered, current)
+        and lasting_reason(plan.settle(gathered, proposals).conflicts[row]) is none
+    }
+  }
+
+  // Contradictions are judged in the text that the scholar saw, so that a row can't win just
+  // because its rival's passage has changed.
+  intended = plan.settle(gathered, proposals)
+  match state_of(gathered, current, intended) {
+    :untouched => intended
+    :as_intended => {
+      Plan { made: current, accepted: [], patch: Patch([]), conflicts: intended.conflicts }
+    }
+    :marked_up => plan.settle(current, plan.with_holds(proposals, lasting_reasons(intended)))
+    :reworded => plan.settle(current, relocate(gathered, current, proposals, intended))
+  }
 }
