@@ -22,7 +22,7 @@ fn respelled(text: [Char], site: Site) -> [Char]? {
 
 // Whether two sites that write the same thing may be one edit. They aren't if one row has both, if
 // no row at either shows the other, or if they respell a word that the text already repeats.
-fn may_be_one(text: [Char], requests: [Request], first: Site, second: Site) -> Bool {
+fn may_be_one_edit(text: [Char], requests: [Request], first: Site, second: Site) -> Bool {
   first.has_no_row_of(second)
     and (shows(first, second, requests) or shows(second, first, requests))
     and (respelled(text, first) is none or respelled(text, first) != respelled(text, second))
@@ -32,26 +32,34 @@ fn sheets_at(site: Site, requests: [Request]) -> List<Size> {
   site.shares.map(share => requests[share.row].sheet_index)
 }
 
-// Whether the first and last of these sites may be one edit, going only by these sheets' rows. To
-// them, a word in between that only other sheets edit is unedited.
-fn seem_one_to(sheets: [Size], text: [Char], requests: [Request], run: [Site]) -> Bool {
-  own = run.map(site => Site {
-    shares: site.shares.filter(share => sheets.has(requests[share.row].sheet_index)),
-    reach: site.reach,
-  })
-
-  may_be_one(text, requests, own[0], own[own.size - 1]) and own.all(site => {
-    not site.shares.is_empty() or words.find(text[site.reach.start..site.reach.end]).is_empty()
-  })
+// Returns the groups of sheets whose rows are looked at together, for two sites that write the same
+// thing. A sheet that edits both is looked at alone, so that its rows don't come back for what
+// another does nearby.
+fn sheet_groups(first: Site, second: Site, requests: [Request]) -> List<List<Size>> {
+  (at_first, at_second) = (sheets_at(first, requests), sheets_at(second, requests))
+  at_both = Set.of(at_first).intersection(Set.of(at_second))
+  if at_both.is_empty() { [at_first + at_second] } else { at_both.map(each => [each]) }
 }
 
-// Whether the first and last of these sites may be one edit to the sheets that make them. A sheet
-// that makes both is judged alone, so that its rows don't come back for what another does nearby.
-fn seem_one_to_makers(text: [Char], requests: [Request], run: [Site]) -> Bool {
-  (first, last) = (sheets_at(run[0], requests), sheets_at(run[run.size - 1], requests))
-  at_both = Set.of(first).intersection(Set.of(last))
-  if at_both.is_empty() { return seem_one_to(first + last, text, requests, run) }
-  at_both.all(each => seem_one_to([each], text, requests, run))
+fn without_other_sheets(site: Site, sheets: [Size], requests: [Request]) -> Site {
+  shares = site.shares.filter(share => sheets.has(requests[share.row].sheet_index))
+  Site { shares, reach: site.reach }
+}
+
+fn has_unedited_word(text: [Char], site: Site) -> Bool {
+  site.shares.is_empty() and not words.find(text[site.reach.start..site.reach.end]).is_empty()
+}
+
+// Whether the last of these sites echoes the first, to each group of sheets that makes them. To a
+// group, a word in between that only other sheets edit is unedited, and keeps the two apart.
+fn is_echo(text: [Char], requests: [Request], run: [Site]) -> Bool {
+  last = run.size - 1
+  may_be_one_edit(text, requests, run[0], run[last])
+    and sheet_groups(run[0], run[last], requests).all(sheets => {
+      own = run.map(site => without_other_sheets(site, sheets, requests))
+      may_be_one_edit(text, requests, own[0], own[last])
+        and not own.any(site => has_unedited_word(text, site))
+    })
 }
 
 // Returns the words and the punctuation that the site's edits write.
@@ -66,7 +74,7 @@ fn written(site: Site) -> List<[Char]> {
 pub fn find(text: [Char], requests: [Request], sites: [Site]) -> List<Site> {
   claim every site in result {
     sites.has(site) and any other in sites {
-      may_be_one(text, requests, site, other) or may_be_one(text, requests, other, site)
+      may_be_one_edit(text, requests, site, other) or may_be_one_edit(text, requests, other, site)
     }
   }
 
@@ -79,8 +87,7 @@ pub fn find(text: [Char], requests: [Request], sites: [Site]) -> List<Site> {
 
     tokens = written(site)
     for earlier in Set.of(tokens.filter_map(token => last_writer.get(token))) {
-      if may_be_one(text, requests, sites[earlier], site)
-          and seem_one_to_makers(text, requests, sites[earlier..at + 1]) {
+      if is_echo(text, requests, sites[earlier..at + 1]) {
         found.extend([copy sites[earlier], copy site])
       }
     }
