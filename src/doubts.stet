@@ -51,36 +51,41 @@ fn rewordings(text: [Char], changes: [Edit]) -> List<Rewording> {
   all
 }
 
-// Returns the stretches where a row doesn't show which new word is which old one. Each has a run of
-// its rewordings, and the words beside them that are like any that they drop or add.
+// Rewordings with no other word between them than those that they drop or add. `around` also takes
+// in any such words at either end.
+data Run { rewordings: [Rewording], around: Span }
+
+// Returns the run that begins with the first of these rewordings, which are from one row.
+fn first_run(text: [Char], excerpt: Span, all: [Rewording]) -> Run {
+  var around = all[0].change.span, changed = List<[Char]>(), size = 0
+  for each in all {
+    if each.change.span.start > around.end { break }
+    changed.extend(each.dropped + each.added)
+    around = words.spread_within(text, excerpt, around.hull(each.change.span), over: changed)
+    size += 1
+  }
+
+  Run { rewordings: all[..size], around }
+}
+
+// Returns where the run doesn't show which new word is which old one. One edit is plain if it
+// leaves no word that's like any it drops or adds. So is the same one made to each such word.
+fn Run.unclear_stretch(self, text: [Char]) -> Span? {
+  lead = @rewordings[0]
+  inside = words.find_within(text, @around)
+  is_uniform = @rewordings.all(each => each.dropped == lead.dropped and each.added == lead.added)
+  leaves_none = inside.size == @rewordings.size * lead.dropped.size
+  if is_uniform and leaves_none and not lead.is_move { return none }
+  joint(inside + @rewordings.map(each => each.change.span))
+}
+
 fn unclear_stretches(text: [Char], request: Request) -> List<Span> {
   all = rewordings(text, request.changes)
-  offset = request.excerpt.start
-  shown = text[offset..request.excerpt.end]
-  spans = all.map(each => Span {
-    start: each.change.span.start - offset,
-    end: each.change.span.end - offset,
-  })
-
   var found = List<Span>(), next = 0
   while next < all.size {
-    (first, lead) = (next, all[next])
-    var around = spans[first], changed = List<[Char]>()
-    while next < all.size and spans[next].start <= around.end {
-      changed.extend(all[next].dropped + all[next].added)
-      around = words.spread(shown, around.hull(spans[next]), over: changed)
-      next += 1
-    }
-
-    run = all[first..next]
-
-    // One edit is plain if it leaves no such word. So is the same one made to each of them.
-    start = offset + around.start
-    inside = words.find(shown[around.start..around.end])
-    is_uniform = run.all(each => each.dropped == lead.dropped and each.added == lead.added)
-    if is_uniform and not lead.is_move and inside.size == run.size * lead.dropped.size { continue }
-    places = inside.map(word => Span { start: start + word.start, end: start + word.end })
-    found.push(joint(places + run.map(each => each.change.span)))
+    run = first_run(text, request.excerpt, all[next..])
+    if run.unclear_stretch(text) is some(stretch) { found.push(stretch) }
+    next += run.rewordings.size
   }
 
   found

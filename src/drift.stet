@@ -101,7 +101,7 @@ fn follow(earlier: Index, excerpt: Span, nearby: [Span], current: Index) -> Fate
     (:once(was), :once(start)) if was == passage.start => {
       shift = start - was
       if nearby.all(vicinity => has_moved_by(shift, earlier.chars, vicinity, current.chars)) {
-        :found(Span { start: excerpt.start + shift, end: excerpt.end + shift })
+        :found(excerpt.shifted(shift))
       } else {
         :lost(:source_changed)
       }

@@ -37,10 +37,9 @@ fn as_document(source: Reading, part: Span, splices: [Splice]) -> Text {
     bytes: (try each.effect.plain_form).into_bytes(),
   })
 
-  all = (splices + plain).sorted_by(each => (each.span.start, each.span.end)).map(each => Splice {
-    span: Span { start: each.span.start - bytes.start, end: each.span.end - bytes.start },
-    bytes: each.bytes,
-  })
+  all = (splices + plain)
+    .sorted_by(each => (each.span.start, each.span.end))
+    .map(each => Splice { span: each.span.shifted(-bytes.start), bytes: each.bytes })
 
   "<p>{rewrite.spliced(source.source[bytes.start..bytes.end], all)}</p>"
 }

@@ -52,6 +52,11 @@ pub fn find(text: [Char]) -> List<Span> {
   found
 }
 
+// The same, in just one part of a text.
+pub fn find_within(text: [Char], part: Span) -> List<Span> {
+  find(text[part.start..part.end]).map(word => word.shifted(part.start))
+}
+
 // A word to search for, in which `*` stands for any letters and `?` for one.
 pub type Pattern = Text where is_pattern(it), "has to be one word, which may have * and ? in it"
 
@@ -163,6 +168,11 @@ pub fn spread(text: [Char], span: Span, over: [[Char]]) -> Span {
   }
 
   Span { start, end }
+}
+
+// The same, but it stops at the ends of `part`.
+pub fn spread_within(text: [Char], part: Span, span: Span, over: [[Char]]) -> Span {
+  spread(text[part.start..part.end], span.shifted(-part.start), over).shifted(part.start)
 }
 
 pub fn is_word_at(text: [Char], at: Int) -> Bool {
