@@ -2,20 +2,17 @@
 """Takes about 50,000 rows in 300 transcriptions, with every word tagged, through gather and apply,
 and compares every byte with what a plain replacement gives. Arguments: the number of texts, and of
 words in each."""
-import os
 import random
-import subprocess
 import sys
-import time
 from pathlib import Path
 
-PROGRAM = os.environ["PROGRAM"]
+from large_corpus import Corpus, make_vocabulary, run
+
 TEXTS, WORDS = map(int, sys.argv[1:] or (300, 5000))
-SYLLABLES = "ha ra ld &#254;ó gu nn ve st ei rí kr sk al la gr ím fǫ ðu mæ lt".split()
 SPELLINGS = ["konungr", "k<ex>onung</ex>r", 'kon-\n  <lb break="no"/>ungr']
 
 rng = random.Random(1)
-vocabulary = ["".join(rng.choices(SYLLABLES, k=rng.randint(1, 4))) for _ in range(20000)]
+vocabulary = [word.replace("þ", "&#254;") for word in make_vocabulary(rng)]
 
 
 def saga():
@@ -32,45 +29,28 @@ def respelled(text):
     return text.replace("ungr</w>", "ungur</w>").replace("ung</ex>", "ungu</ex>")
 
 
-def write(texts):
-    for number, text in enumerate(texts):
-        Path(f"sagas/{number}.xml").write_bytes(text.encode())
-
-
-def read():
-    return [Path(f"sagas/{number}.xml").read_bytes().decode() for number in range(TEXTS)]
-
-
-def run(*arguments, expected=0):
-    start = time.monotonic()
-    result = subprocess.run([PROGRAM, *arguments], capture_output=True, encoding="utf-8")
-    summary = result.stdout.splitlines()[-1:]
-    print(f"{time.monotonic() - start:.1f}s", *arguments, *summary, result.stderr.strip())
-    assert result.returncode == expected
-
-
-os.mkdir("sagas")
+corpus = Corpus(TEXTS, ".xml")
 original = [saga() for _ in range(TEXTS)]
-write(original)
+corpus.write(original)
 run("gather", "sagas", "konungr", "--tei", "-o", "gathered")
 gathered = Path("gathered").read_bytes()
 Path("sheet").write_bytes(gathered.replace(b"konungr", b"konungur"))
 for _ in range(2):
     run("apply", "sagas", "sheet")
-    assert read() == [respelled(text) for text in original]
+    assert corpus.read() == [respelled(text) for text in original]
 
 # Every text gains markup while the sheet is out, or words too.
 for addition in ["<pb/>", "<head>Upphaf</head>\n"]:
     changed = [text.replace("<p>", f"{addition}<p>") for text in original]
-    write(changed)
+    corpus.write(changed)
     run("apply", "sagas", "sheet")
-    assert read() == [respelled(text) for text in changed]
+    assert corpus.read() == [respelled(text) for text in changed]
 
 # A third of the rows put a space where their word is divided. Only those come back.
-write(original)
+corpus.write(original)
 Path("split").write_bytes(gathered.replace(b"konungr", b"kon ungr"))
 run("apply", "sagas", "split", "--conflicts", "again", expected=1)
-assert read() == [
+assert corpus.read() == [
     text.replace(">konungr</w", ">kon ungr</w").replace("onung<", "on ung<") for text in original
 ]
 divided = sum(text.count("break=") for text in original)
