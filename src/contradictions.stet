@@ -95,10 +95,16 @@ pub fn find_contested(text: [Char], requests: [Request], sites: [Site]) -> List<
     }
   }
 
+  // A row never contradicts itself.
+  claim if requests.size == 1 { not result[0] }
+
+  echoed = echoes.find(text, requests, sites)
+  doubtful = doubts.find(text, requests, sites)
+  prove if requests.size == 1 { echoed.is_empty() and doubtful.is_empty() }
   var is_contested = List.filled(requests.size, false)
   mark_rows(edit is_contested, sites.filter(site => not site.is_agreed(text)))
   mark_crossings(edit is_contested, requests, sites)
-  mark_rows(edit is_contested, echoes.find(text, requests, sites))
-  mark_rows(edit is_contested, doubts.find(text, requests, sites))
+  mark_rows(edit is_contested, echoed)
+  mark_rows(edit is_contested, doubtful)
   is_contested
 }
