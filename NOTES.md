@@ -126,7 +126,7 @@
   it's changed, given other permissions or opened for writing while the commit is preparing to replace it.
 - An undo is refused if one of its texts is open for writing, or if an old version in `commit-N/` is
   missing or has other contents or permissions, as it does when it's edited through another hard link.
-  But it goes ahead if a text and its old version now have the same permissions, as after `chmod -R`.
+  README.md gives the exception for permissions.
 - A commit by a release that didn't record permissions can't be undone if it couldn't keep a text's
   group. Any setuid, setgid or sticky bit that it dropped comes back with the undo.
 - If a rollback, or an undo that has begun, meets a text that's open for writing, it stops, and every
