@@ -95,6 +95,7 @@
 - An error names one sheet, or one pair, even if there are more.
 
 ### TEI
+These, and README.md's rules on TEI, replace the others where they differ.
 - A text's name ends in `.xml`, in small letters. The warning for a skipped one gives just one flaw.
 - Well-formed means as in XML 1.0, with no check of namespaces. So a named entity other than XML's
   five may be in hidden markup, but only if the file has a DOCTYPE.
